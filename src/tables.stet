@@ -1,0 +1,87 @@
+// The write permissions in both stages of page tables.
+//
+// Stage 2 decides whether a write traps. Stage 1 caches that decision for each address, as a shadow
+// table or a TLB does. So a write is only sure to trap if its page is protected in both.
+import ./layout { Address, Layout }
+
+// How a write got its permission.
+pub type Route =
+  | cached    // Stage 1 allowed it.
+  | refilled  // Stage 1 didn't, but stage 2 did.
+  | trapped   // Neither did, so the hypervisor saw it.
+
+pub type Tables {
+  pub readonly layout: Layout,
+  pub readonly writable_addresses: List<List<Bool>>,  // Stage 1, by writer and virtual page
+  pub readonly writable_pages: List<Bool>,            // Stage 2
+}
+  claim @writable_pages.size == @layout.page_count()
+  claim @writable_addresses.size == @layout.pages.size
+  claim every writer, row in @writable_addresses { row.size == @layout.pages[writer].size }
+
+// The guest was running before the migration began, so everything starts out writable.
+pub fn Tables.new(take layout: Layout) -> Tables {
+  claim result.layout == old layout
+
+  writable_addresses = layout.pages.map(row => List.filled(row.size, true))
+  writable_pages = List.filled(layout.page_count(), true)
+  Tables { layout, writable_addresses, writable_pages }
+}
+
+// Whether stage 1 allows a write to the page through any address at all.
+pub spec fn Tables.is_open_in_stage_1(self, page: Size) -> Bool {
+  any writer in 0..@writable_addresses.size {
+    any virtual_page in 0..@writable_addresses[writer].size {
+      @writable_addresses[writer][virtual_page] and @layout.pages[writer][virtual_page] == page
+    }
+  }
+}
+
+pub spec fn Tables.is_open(self, page: Size) -> Bool {
+  @is_open_in_stage_1(page) or page < @writable_pages.size and @writable_pages[page]
+}
+
+// Walks both stages for a write, and opens whichever entries stand in its way.
+pub fn Tables.walk(edit self, address: Address) -> Route {
+  require @layout.maps(address)
+  claim @layout == old @layout
+  claim if not (old self).is_open(@layout.page_at(address)) { result is :trapped }
+  claim every page: Size {
+    if page != @layout.page_at(address) and @is_open(page) { (old self).is_open(page) }
+  }
+
+  if @writable_addresses[address.writer][address.virtual_page] { return :cached }
+  @writable_addresses[address.writer][address.virtual_page] = true
+
+  page = @layout.page_at(address)
+  if @writable_pages[page] { return :refilled }
+  @writable_pages[page] = true
+
+  :trapped
+}
+
+pub fn Tables.protect_stage_1(edit self, page: Size) {
+  require page < @layout.page_count()
+  claim @layout == old @layout and @writable_pages == old @writable_pages
+  claim every other: Size {
+    @is_open_in_stage_1(other) == (other != page and (old self).is_open_in_stage_1(other))
+  }
+
+  for index, address in @layout.addresses[page] {
+    invariant every done in @layout.addresses[page][..index] {
+      not @writable_addresses[done.writer][done.virtual_page]
+    }
+
+    @writable_addresses[address.writer][address.virtual_page] = false
+  }
+}
+
+pub fn Tables.protect_stage_2(edit self, page: Size) {
+  require page < @layout.page_count()
+  claim @layout == old @layout and @writable_addresses == old @writable_addresses
+  claim every other, is_writable in @writable_pages {
+    is_writable == (other != page and (old @writable_pages)[other])
+  }
+
+  @writable_pages[page] = false
+}
