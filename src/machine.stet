@@ -45,6 +45,8 @@ pub fn Machine.page_count(self) -> Size { @memory.size }
 
 pub fn Machine.word_count(self) -> Size { @dirty.words.size }
 
+pub fn Machine.is_running(self) -> Bool { not @is_paused }
+
 // What the guest has in a page.
 pub fn Machine.contents(self, page: Size) -> Contents {
   require page < @page_count()
