@@ -12,14 +12,15 @@ test "a guest that doesn't write is sent in one round" with scenarios {
 
 test "a guest that never settles is paused at the limit on rounds" with scenarios {
   with_tool(() => {
-    expect run_command("--pages 1 --write-rate 100 --pause-at 0 --max-rounds 2") == CommandResult {
-      stdout: """
-        round 1: 1 page
-        round 2: 1 page
-        final pause: 1 page (4 KiB), forced by the limit on rounds
+    expect run_command("--pages 1 --write-rate 10000 --pause-at 0 --max-rounds 2")
+      == CommandResult {
+        stdout: """
+          round 1: 1 page
+          round 2: 1 page
+          final pause: 1 page (4 KiB), forced by the limit on rounds
 
-        """,
-    }
+          """,
+      }
   })
 }
 

@@ -1,8 +1,9 @@
 // The tasks: one for each writer, and one that migrates the guest while they run.
 import random
 import tasks
-import ./layout { Address }
+import ./layout { Address, Layout }
 import ./machine { Machine }
+import ./turns { Schedule, Turns }
 
 pub shared port Guest = Machine {
   write,
@@ -17,9 +18,7 @@ pub shared port Guest = Machine {
   is_running,
 }
 
-pub type Percent = Int where 0 <= it <= 100
-
-pub data Workload { writers: Size, working_set: Size, write_rate: Percent, seed: Int }
+pub data Workload { pages: Size, writers: Size, working_set: Size, write_rate: Size, seed: Int }
 
 // When to stop the rounds and pause the guest.
 pub data Limits { pause_at: Size, max_rounds: Size }
@@ -27,32 +26,35 @@ pub data Limits { pause_at: Size, max_rounds: Size }
 // Pages sent in each round, and in the final pause.
 pub data Sent { rounds: List<Size>, final_pause: Size }
 
-pub data Interrupted {}
+// Each use of the seed has a stream of its own. The writers' streams come last.
+const layout_stream = 0
+const schedule_stream = 1
+const first_writer_stream = 2
+
+pub fn Workload.machine(self) -> Machine {
+  var rng = random.stream(@seed, layout_stream)
+  Machine.new(Layout.random(@pages, @writers, @working_set, edit rng))
+}
 
 // Migrates the guest while its writers run.
 pub fn run(workload: Workload, limits: Limits) -> Sent {
-  (sent, _) = tasks.all(
-    () => migrate(limits),
-    () => tasks.each_index(workload.writers, writer => run_writer(writer, workload)),
-  )
+  rng = random.stream(workload.seed, schedule_stream)
+  with Turns = Schedule.new(rng, workload.writers, workload.write_rate) {
+    (sent, _) = tasks.all(
+      () => migrate(limits),
+      () => tasks.each_index(workload.writers, writer => run_writer(writer, workload)),
+    )
 
-  sent
-}
-
-// Time is counted in turns. No task ever waits for the clock.
-fn end_turn() {
-  if tasks.sleep(0s) is not :woke { fail Interrupted {} }
+    sent
+  }
 }
 
 fn run_writer(writer: Size, workload: Workload) {
-  // Stream 0 chose the layout.
-  var rng = random.stream(workload.seed, writer + 1)
+  var rng = random.stream(workload.seed, first_writer_stream + writer)
+  turns.wait(:writer(writer))
   while Guest.is_running() {
-    if rng.below(100) < workload.write_rate {
-      Guest.write(Address { writer, virtual_page: rng.below(workload.working_set) })
-    }
-
-    end_turn()
+    Guest.write(Address { writer, virtual_page: rng.below(workload.working_set) })
+    turns.end(:writer(writer))
   }
 }
 
@@ -63,7 +65,10 @@ fn migrate(limits: Limits) -> Sent {
   }
 
   // No writer has had a turn since that count, so it's the size of the final pause.
-  Sent { rounds, final_pause: Guest.finish() }
+  final_pause = Guest.finish()
+  Turns.close()
+
+  Sent { rounds, final_pause }
 }
 
 // Returns how many pages the round sent.
@@ -75,7 +80,7 @@ fn run_round() -> Size {
       Guest.protect_stage_2(word, bits)
     }
 
-    end_turn()
+    turns.end(:migration)
   }
 
   copy_waiting_pages()
@@ -87,7 +92,7 @@ fn copy_waiting_pages() -> Size {
     for page in Guest.waiting_pages(word) {
       Guest.copy_page(page)
       sent += 1
-      end_turn()
+      turns.end(:migration)
     }
   }
 

@@ -1,19 +1,13 @@
 import sim
-import ./layout { Layout }
-
-fn guest(page_count: Size, workload: Workload) -> Machine {
-  var rng = random.new(workload.seed)
-  Machine.new(Layout.random(page_count, workload.writers, workload.working_set, edit rng))
-}
 
 // Few addresses and many writes, so that the tasks often meet on one page.
 fn busy(seed: Int) -> Workload {
-  Workload { writers: 3, working_set: 4, write_rate: 40, seed }
+  Workload { pages: 66, writers: 3, working_set: 4, write_rate: 120, seed }
 }
 
 const four_rounds = Limits { pause_at: 0, max_rounds: 4 }
 
-with Guest = guest(66, busy(1))
+with Guest = busy(1).machine()
 
 fn is_up_to_date(page: Size) -> Bool {
   Guest.destination[page] == Guest.memory[Guest.tables.layout.frames[page]]
@@ -42,24 +36,33 @@ fn clean_pages_are_protected() -> Bool {
   true
 }
 
-test "in any order of tasks, no write goes unmarked and the destination ends up equal" {
-  seed = each(1..=3)
-  with Guest = guest(each(5, 66), busy(seed)) {
+test "in any order of turns, no write goes unmarked and the destination ends up equal" (seed: Int) {
+  workload = Workload { ..busy(seed), pages: each(5, 66) }
+  with Guest = workload.machine() {
     sent = always(
       () => no_write_is_unmarked() and clean_pages_are_protected(),
-      () => { simulate(() => run(busy(seed), four_rounds)) },
+      () => simulate(() => run(workload, four_rounds)),
     )
 
-    expect sent.rounds[0] == Guest.memory.size
-    for page in 0..Guest.memory.size { expect is_up_to_date(page) }
+    expect sent.rounds[0] == workload.pages
+    for page in 0..workload.pages { expect is_up_to_date(page) }
   }
+}
+
+test "however the tasks are scheduled, a seed gives the same run" {
+  (sent, memory) = with Guest = busy(1).machine() { (run(busy(1), four_rounds), Guest.memory) }
+
+  expect simulate(() => run(busy(1), four_rounds)) == sent
+  expect Guest.memory == memory
 }
 
 test "the counts are those of the copies that were made" {
   sent = run(busy(1), four_rounds)
   expect sent.rounds.size == 4 and sent.rounds.all(count => count > 0)
   expect sent.rounds.sum() == Guest.copy_page.calls.size
-  expect Guest.write_count > 0
+  for writer in 0..3 {
+    expect Guest.write.calls.any(call => call.args.address.writer == writer)
+  }
 }
 
 test "an idle guest takes one round, and has nothing left for the pause" {

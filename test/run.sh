@@ -27,3 +27,10 @@ expect_text err --pages
 
 expect_exit 0 "$PROGRAM" --help
 expect_text out usage
+
+# A guest of 4 GiB. The run is long enough that the real scheduler's order would vary.
+expect_exit 0 "$PROGRAM" --pages 1048576 --writers 64 --working-set 16384 --pause-at 16384
+expect_text out 'round 1: 1,048,576 pages'
+mv out first
+expect_exit 0 "$PROGRAM" --pages 1048576 --writers 64 --working-set 16384 --pause-at 16384
+diff first out
