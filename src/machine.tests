@@ -2,6 +2,7 @@ import random
 
 const to_page_3 = Address { writer: 0, virtual_page: 0 }
 const to_page_64 = Address { writer: 0, virtual_page: 1 }
+const to_page_5 = Address { writer: 0, virtual_page: 2 }
 
 fn Machine.harvest_and_protect(edit self, word: Size) {
   bits = @harvest(word)
@@ -22,11 +23,12 @@ fn Machine.stale_pages(self) -> List<Size> {
 // A guest of 66 pages, so that the bitmap's second word is only partly used.
 fn fresh() -> Machine {
   var rng = random.new(1)
-  Machine.new(Layout.new(66, [[3, 64]], edit rng))
+  Machine.new(Layout.new(66, [[3, 64, 5]], edit rng))
 }
 
 fn after_first_round() -> Machine {
   var machine = fresh()
+  machine.begin_round()
   for word in 0..2 { machine.harvest_and_protect(word) }
   machine.copy_waiting()
   machine
@@ -50,7 +52,7 @@ test "the final copy sends just the pages that were written since their last cop
 
   expect machine.finish() == 1
   expect machine.destination[64]
-    == :written(Write { number: 2, address: to_page_64, page: 64, route: :cached })
+    == :written(Write { number: 2, round: 1, address: to_page_64, page: 64, route: :cached })
 }
 
 test "a page that's both dirty and waiting counts once" {
@@ -62,4 +64,73 @@ test "a page that's both dirty and waiting counts once" {
   expect machine.dirty.has(3) and machine.waiting_pages(0) == [3]
   expect machine.marked_count() == 1
   expect machine.finish() == 1
+}
+
+// Page 3 has been harvested and copied in round 2, but not protected.
+fn with_page_3_left_open() -> Machine {
+  var machine = after_first_round()
+  machine.write(to_page_3)
+  machine.begin_round()
+  _ = machine.harvest(0)
+  machine.copy_waiting()
+  machine
+}
+
+test "a write to a clean page that's still writable is named" {
+  var machine = with_page_3_left_open()
+  machine.write(to_page_3)
+  expect machine.finish() == 0
+
+  write = Write { number: 2, round: 2, address: to_page_3, page: 3, route: :cached }
+  expect machine.audit() == Audit {
+    write_count: 2,
+    first_escape: Escape { write, cause: :not_trapped },
+    stale_count: 1,
+    first_lost: write,
+  }
+}
+
+test "an escape still counts if a later write gets its page copied" {
+  var machine = with_page_3_left_open()
+  machine.write(to_page_3)
+  machine.protect_stage_1(0, 1 << 3)
+  machine.protect_stage_2(0, 1 << 3)
+  machine.write(to_page_3)
+  expect machine.finish() == 1
+
+  audit = machine.audit()
+  expect audit.first_escape?.write.number == 2
+  expect audit.stale_count == 0 and audit.first_lost is none and not audit.is_clean()
+}
+
+test "a write that doesn't trap is safe while its page is waiting" {
+  var machine = after_first_round()
+  machine.write(to_page_3)
+  _ = machine.harvest(0)
+  machine.write(to_page_3)
+  expect machine.finish() == 1
+  expect machine.audit().is_clean()
+}
+
+test "a write between reading a word and clearing it is named" {
+  var machine = after_first_round()
+  machine.write(to_page_3)
+  expect machine.read(0) == 1 << 3
+  machine.write(to_page_5)
+  machine.clear(0)
+  expect machine.finish() == 1
+
+  write = Write { number: 2, round: 1, address: to_page_5, page: 5, route: :trapped }
+  expect machine.first_escape == Escape { write, cause: :bit_wiped }
+  expect machine.stale_pages() == [5]
+}
+
+test "of several lost writes, the audit names the earliest" {
+  var machine = after_first_round()
+  for address in [to_page_5, to_page_64, to_page_3] { machine.write(address) }
+  for word in 0..2 { machine.clear(word) }
+  expect machine.finish() == 0
+
+  audit = machine.audit()
+  expect audit.stale_count == 3 and audit.first_lost?.page == 5
 }

@@ -7,6 +7,7 @@ import ./turns { Schedule, Turns }
 
 pub shared port Guest = Machine {
   write,
+  begin_round,
   harvest,
   protect_stage_1,
   protect_stage_2,
@@ -16,6 +17,7 @@ pub shared port Guest = Machine {
   waiting_pages,
   marked_count,
   is_running,
+  audit,
 }
 
 pub data Workload { pages: Size, writers: Size, working_set: Size, write_rate: Size, seed: Int }
@@ -73,6 +75,7 @@ fn migrate(limits: Limits) -> Sent {
 
 // Returns how many pages the round sent.
 fn run_round() -> Size {
+  Guest.begin_round()
   for word in 0..Guest.word_count() {
     atomic Guest {
       bits = Guest.harvest(word)

@@ -46,6 +46,7 @@ test "in any order of turns, no write goes unmarked and the destination ends up 
 
     expect sent.rounds[0] == workload.pages
     for page in 0..workload.pages { expect is_up_to_date(page) }
+    expect Guest.audit().is_clean()
   }
 }
 
