@@ -2,6 +2,7 @@
 import cli
 import io
 import ./migration { Guest, Limits, Workload }
+import ./plan
 import ./report
 
 // A 52-bit address space, the largest that x86-64 or Arm has, holds 2^40 pages of 4 KiB.
@@ -9,6 +10,8 @@ type PageCount = Int where 1 <= it <= 1 << 40
 
 // Simulates a pre-copy migration, and checks that its dirty page tracking loses no write.
 data Options {
+  // each round's steps, from harvest, read, clear, protect1, protect2 and copy
+  plan: Text = plan.standard,
   pages: PageCount = 1024,      // pages of guest memory
   writers: Size = 4,            // writer tasks in the guest
   working_set: PageCount = 64,  // virtual pages that each writer uses
@@ -18,23 +21,27 @@ data Options {
   seed: Int = 1,                // chooses the page tables, the writes and the order of turns
 }
 
-Options is cli.Cli
+Options is cli.Cli { plan as "--plan STEPS" }
 
 fn main() -> u8 {
   options = cli.read<Options>("harvester") catch e { return cli.report(e) }
-  Options { pages, writers, working_set, write_rate, pause_at, max_rounds, seed } = options
+  steps = plan.parse(options.plan) catch problem {
+    return cli.report(cli.invalid("harvester", "--plan {problem.message}"))
+  }
+
+  Options { pages, writers, working_set, write_rate, pause_at, max_rounds, seed, .. } = options
   workload = Workload { pages, writers, working_set, write_rate, seed }
   limits = Limits { pause_at, max_rounds }
 
-  sent = with Guest = workload.machine() {
-    migration.run(workload, limits) catch _ {
+  (sent, audit) = with Guest = workload.machine() {
+    (migration.run(workload, steps, limits), Guest.audit()) catch _ {
       return io.report(3, "harvester: the run was interrupted")
     }
   }
 
-  io.write_stdout(report.describe(sent, limits)) catch e {
+  io.write_stdout(report.describe(sent, limits, audit)) catch e {
     return io.report(3, "harvester: the report was lost: {e}")
   }
 
-  0
+  if audit.is_clean() { 0 } else { 1 }
 }

@@ -6,7 +6,14 @@ fn with_tool(scene: fn()) { scenarios.run(main, autostart: false, scene) }
 test "a guest that doesn't write is sent in one round" with scenarios {
   with_tool(() => {
     expect run_command(each("--pages 100 --writers 0", "--pages 100 --write-rate 0"))
-      == CommandResult { stdout: "round 1: 100 pages\nfinal pause: 0 pages (0 KiB)\n" }
+      == CommandResult {
+        stdout: """
+          round 1: 100 pages
+          final pause: 0 pages (0 KiB)
+          ok: 0 writes, none escaped, and the destination equals the guest
+
+          """,
+      }
   })
 }
 
@@ -18,6 +25,7 @@ test "a guest that never settles is paused at the limit on rounds" with scenario
           round 1: 1 page
           round 2: 1 page
           final pause: 1 page (4 KiB), forced by the limit on rounds
+          ok: 267 writes, none escaped, and the destination equals the guest
 
           """,
       }
@@ -30,5 +38,51 @@ test "a number that's out of range is refused" with scenarios {
   with_tool(() => {
     result = run_command("{option} {each("-1", "9223372036854775807", "many")}")
     expect result.exit_code == 2 and result.stdout == "" and result.stderr.contains(option)
+  })
+}
+
+test "protecting pages after their copy loses writes, and the report names them" with scenarios {
+  with_tool(() => {
+    expect run_command("--plan harvest,copy,protect1+protect2") == CommandResult {
+      exit_code: 1,
+      stdout: """
+        round 1: 1,024 pages
+        final pause: 4 pages (16 KiB)
+        first escape: write 42 to page 46 (writer 0, virtual page 18, round 1)
+          it didn't trap, since the clean page was writable in stage 1
+        lost for good: write 67 to page 50 (writer 1, virtual page 37, round 1)
+        FAILED: the destination differs from the guest in 117 pages
+
+        """,
+    }
+  })
+}
+
+test "the report says why a write escaped" with scenarios {
+  (steps, reason) = each(
+    ("harvest+protect1,copy", "writable in stage 2"),
+    ("harvest+protect2,copy", "writable in stage 1"),
+    ("read,clear+protect1+protect2,copy", "its dirty bit was cleared"),
+  )
+
+  with_tool(() => {
+    result = run_command("--plan {steps}")
+    expect result.exit_code == 1 and result.stdout.contains(reason)
+  })
+}
+
+test "an escape fails the run even if the destination is right by luck" with scenarios {
+  workload = "--pages 2 --writers 1 --write-rate 100 --pause-at 0 --max-rounds 3 --seed 6"
+  with_tool(() => {
+    result = run_command("--plan harvest,copy,protect1+protect2 {workload}")
+    expect result.exit_code == 1 and result.stdout.contains("first escape: write 5 to page 0 ")
+    expect result.stdout.ends_with("equals the guest only because later writes trapped\n")
+  })
+}
+
+test "a plan that makes no sense is refused" with scenarios {
+  with_tool(() => {
+    expect run_command("--plan harvest")
+      == CommandResult { exit_code: 2, stderr: "harvester: --plan must have a copy (see --help)\n" }
   })
 }

@@ -3,12 +3,15 @@ import random
 import tasks
 import ./layout { Address, Layout }
 import ./machine { Machine }
+import ./plan { Action, Step }
 import ./turns { Schedule, Turns }
 
 pub shared port Guest = Machine {
   write,
   begin_round,
   harvest,
+  read,
+  clear,
   protect_stage_1,
   protect_stage_2,
   copy_page,
@@ -39,11 +42,11 @@ pub fn Workload.machine(self) -> Machine {
 }
 
 // Migrates the guest while its writers run.
-pub fn run(workload: Workload, limits: Limits) -> Sent {
+pub fn run(workload: Workload, steps: [Step], limits: Limits) -> Sent {
   rng = random.stream(workload.seed, schedule_stream)
   with Turns = Schedule.new(rng, workload.writers, workload.write_rate) {
     (sent, _) = tasks.all(
-      () => migrate(limits),
+      () => migrate(steps, limits),
       () => tasks.each_index(workload.writers, writer => run_writer(writer, workload)),
     )
 
@@ -60,10 +63,10 @@ fn run_writer(writer: Size, workload: Workload) {
   }
 }
 
-fn migrate(limits: Limits) -> Sent {
+fn migrate(steps: [Step], limits: Limits) -> Sent {
   var rounds = List<Size>()
   while Guest.marked_count() > limits.pause_at and rounds.size < limits.max_rounds {
-    rounds.push(run_round())
+    rounds.push(run_round(steps))
   }
 
   // No writer has had a turn since that count, so it's the size of the final pause.
@@ -74,19 +77,40 @@ fn migrate(limits: Limits) -> Sent {
 }
 
 // Returns how many pages the round sent.
-fn run_round() -> Size {
+fn run_round(steps: [Step]) -> Size {
   Guest.begin_round()
-  for word in 0..Guest.word_count() {
-    atomic Guest {
-      bits = Guest.harvest(word)
-      Guest.protect_stage_1(word, bits)
-      Guest.protect_stage_2(word, bits)
-    }
 
-    turns.end(:migration)
+  // The bits that this round has read so far, which are the pages that it protects.
+  var seen = List.filled(Guest.word_count(), u64(0)), sent: Size = 0
+  for step in steps {
+    match step {
+      :each_word(actions) => for word, edit bits in seen {
+        bits = act_as_one(actions, word, bits)
+        turns.end(:migration)
+      }
+      :copy_pages => sent += copy_waiting_pages()
+    }
   }
 
-  copy_waiting_pages()
+  sent
+}
+
+// No write can land between these actions. Returns `seen`, along with any bits that they read.
+fn act_as_one(actions: [Action], word: Size, seen: u64) -> u64 {
+  atomic Guest {
+    var bits = seen
+    for action in actions {
+      match action {
+        :harvest => bits |= Guest.harvest(word)
+        :read => bits |= Guest.read(word)
+        :clear => Guest.clear(word)
+        :protect1 => Guest.protect_stage_1(word, bits)
+        :protect2 => Guest.protect_stage_2(word, bits)
+      }
+    }
+
+    bits
+  }
 }
 
 fn copy_waiting_pages() -> Size {

@@ -5,6 +5,7 @@ fn busy(seed: Int) -> Workload {
   Workload { pages: 66, writers: 3, working_set: 4, write_rate: 120, seed }
 }
 
+const standard = plan.parse(plan.standard)
 const four_rounds = Limits { pause_at: 0, max_rounds: 4 }
 
 with Guest = busy(1).machine()
@@ -41,7 +42,7 @@ test "in any order of turns, no write goes unmarked and the destination ends up 
   with Guest = workload.machine() {
     sent = always(
       () => no_write_is_unmarked() and clean_pages_are_protected(),
-      () => simulate(() => run(workload, four_rounds)),
+      () => simulate(() => run(workload, standard, four_rounds)),
     )
 
     expect sent.rounds[0] == workload.pages
@@ -51,14 +52,16 @@ test "in any order of turns, no write goes unmarked and the destination ends up 
 }
 
 test "however the tasks are scheduled, a seed gives the same run" {
-  (sent, memory) = with Guest = busy(1).machine() { (run(busy(1), four_rounds), Guest.memory) }
+  (sent, memory) = with Guest = busy(1).machine() {
+    (run(busy(1), standard, four_rounds), Guest.memory)
+  }
 
-  expect simulate(() => run(busy(1), four_rounds)) == sent
+  expect simulate(() => run(busy(1), standard, four_rounds)) == sent
   expect Guest.memory == memory
 }
 
 test "the counts are those of the copies that were made" {
-  sent = run(busy(1), four_rounds)
+  sent = run(busy(1), standard, four_rounds)
   expect sent.rounds.size == 4 and sent.rounds.all(count => count > 0)
   expect sent.rounds.sum() == Guest.copy_page.calls.size
   for writer in 0..3 {
@@ -67,17 +70,45 @@ test "the counts are those of the copies that were made" {
 }
 
 test "an idle guest takes one round, and has nothing left for the pause" {
-  expect run(Workload { ..busy(1), write_rate: 0 }, four_rounds)
+  expect run(Workload { ..busy(1), write_rate: 0 }, standard, four_rounds)
     == Sent { rounds: [66], final_pause: 0 }
 }
 
 test "the guest is paused as soon as few enough pages remain" {
   // The writers only reach 12 pages.
-  sent = simulate(() => run(busy(1), Limits { pause_at: 12, max_rounds: 4 }))
+  sent = simulate(() => run(busy(1), standard, Limits { pause_at: 12, max_rounds: 4 }))
   expect sent.rounds == [66] and sent.final_pause <= 12
 }
 
 test "a guest that's small enough is paused without any rounds" {
-  expect run(busy(1), Limits { pause_at: 66, max_rounds: 4 })
+  expect run(busy(1), standard, Limits { pause_at: 66, max_rounds: 4 })
     == Sent { rounds: [], final_pause: 66 }
+}
+
+table Design           | steps: Str                          | is_safe: Bool {
+  // The copy comes later, so it carries any write that slips in before the protection.
+  split_stage_2_first  | "harvest,protect2,protect1,copy"    | true
+  joined_halves        | "read+clear+protect2+protect1,copy" | true
+  never_cleared        | "read,copy"                         | true
+  protected_after_copy | "harvest,copy,protect1+protect2"    | false
+  split_stage_1_first  | "harvest,protect1,protect2,copy"    | false
+  only_stage_1         | "harvest+protect1,copy"             | false
+  only_stage_2         | "harvest+protect2,copy"             | false
+  read_then_clear      | "read,clear+protect1+protect2,copy" | false
+  protect_then_clear   | "read+protect1+protect2,clear,copy" | false
+}
+
+test "a flawed design lets a write escape with some seed, and a safe one with none" {
+  design = each(Design.all)
+  steps = plan.parse(design.steps)
+
+  var clean_runs = 0
+  for seed in 0..20 {
+    with Guest = busy(seed).machine() {
+      _ = run(busy(seed), steps, four_rounds)
+      if Guest.audit().is_clean() { clean_runs += 1 }
+    }
+  }
+
+  expect (clean_runs == 20) == design.is_safe
 }

@@ -20,7 +20,10 @@ expect_text() {
 
 expect_exit 0 "$PROGRAM"
 expect_text out 'round 1: 1,024 pages'
-expect_text out 'final pause: '
+expect_text out 'none escaped, and the destination equals the guest'
+
+expect_exit 1 "$PROGRAM" --plan harvest,copy,protect1+protect2
+expect_text out 'first escape: write 42 to page 46 '
 
 expect_exit 2 "$PROGRAM" --pages 0
 expect_text err --pages
