@@ -48,6 +48,17 @@ pub fn Bitmap.add(edit self, page: Size) {
   @words[page / pages_per_word] |= u64(1) << (page % pages_per_word)
 }
 
+// Adds the pages that `bits` stands for, as the value of the word at `word`.
+pub fn Bitmap.add_word(edit self, word: Size, bits: u64) {
+  require word < @words.size
+  claim @words.size == old @words.size
+  claim every page: Size {
+    @has(page) == (covers(word, bits, page) or (old self).has(page))
+  }
+
+  @words[word] |= bits
+}
+
 pub fn Bitmap.remove(edit self, page: Size) {
   require page / pages_per_word < @words.size
   claim @words.size == old @words.size

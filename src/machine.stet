@@ -46,8 +46,54 @@ pub type Machine {
     if @dirty.has(page) or @waiting.has(page) { page < @memory.size }
   }
 
+  // No escape goes unnoticed, whatever the order of steps.
+  claim if @first_escape is none {
+    every page in 0..@memory.size {
+      contents = @memory[@tables.layout.frames[page]]
+      if contents is :written(_) and contents != @destination[page] {
+        @dirty.has(page) or @waiting.has(page)
+      }
+    }
+  }
+
+  // A write is only ever found in its own page, and the next one's number is new.
+  claim every page in 0..@memory.size {
+    is_past(@memory[@tables.layout.frames[page]], page, @write_count)
+      and is_past(@destination[page], page, @write_count)
+  }
+
+spec fn is_past(contents: Contents, page: Int, write_count: Int) -> Bool {
+  if contents is :written(write) {
+    write.page == page and write.number <= write_count
+  } else {
+    true
+  }
+}
+
+// What the standard plan keeps true between its steps: nothing has escaped, every page that the
+// destination lacks is going to be copied, and a write to any clean page would trap.
+pub spec fn Machine.is_safe(self) -> Bool {
+  @first_escape is none
+    and (every page in 0..@page_count() {
+      if @is_stale(page) { @is_marked(page) }
+    })
+    and (every page in 0..@page_count() {
+      if @tables.is_open(page) { @dirty.has(page) }
+    })
+}
+
+// Whether the guest holds this write, the destination doesn't, and nothing is going to copy it.
+spec fn Machine.has_escaped(self, write: Write) -> Bool {
+  write.page < @page_count()
+    and @contents(write.page) == :written(write)
+    and @is_stale(write.page)
+    and not @is_marked(write.page)
+}
+
 // Every page starts out dirty, so that the first round sends them all.
 pub fn Machine.new(take layout: Layout) -> Machine {
+  claim result.is_safe()
+
   page_count = layout.page_count()
   var dirty = Bitmap.empty(page_count)
   for page in 0..page_count { dirty.add(page) }
@@ -91,21 +137,31 @@ pub fn Machine.marked_count(self) -> Int {
   count
 }
 
-pub fn Machine.begin_round(edit self) { @round += 1 }
+pub fn Machine.begin_round(edit self) {
+  claim if (old self).is_safe() { @is_safe() }
+
+  @round += 1
+}
 
 // A trap, its mark in the log and the write itself are one step.
 pub fn Machine.write(edit self, address: Address) {
   require @tables.layout.maps(address), not @is_paused
+  claim if (old self).is_safe() { @is_safe() }
+  claim @is_stale(@tables.layout.page_at(address))
+  claim if old @first_escape is none and @first_escape is some(escape) {
+    @has_escaped(escape.write)
+  }
 
   page = @tables.layout.page_at(address)
   route = @tables.walk(address)
   if route is :trapped { @dirty.add(page) }
+  is_marked = @is_marked(page)
 
   @write_count += 1
   write = Write { number: @write_count, round: @round, address, page, route }
   @memory[@tables.layout.frames[page]] = :written(write)
 
-  if @first_escape is none and not @is_marked(page) {
+  if @first_escape is none and not is_marked {
     @first_escape = Escape { write, cause: :not_trapped }
   }
 }
@@ -113,9 +169,11 @@ pub fn Machine.write(edit self, address: Address) {
 // Reads and clears a word of the dirty bitmap. Its pages now wait to be copied.
 pub fn Machine.harvest(edit self, word: Size) -> u64 {
   require word < @word_count()
+  claim result == old @dirty.words[word] and @dirty.words[word] == 0
+  claim every page: Size { @is_marked(page) == (old self).is_marked(page) }
 
   bits = @dirty.harvest(word)
-  for page in bitmap.pages_of(word, bits) { @waiting.add(page) }
+  @waiting.add_word(word, bits)
   bits
 }
 
@@ -124,28 +182,85 @@ pub fn Machine.read(edit self, word: Size) -> u64 {
   require word < @word_count()
 
   bits = @dirty.words[word]
-  for page in bitmap.pages_of(word, bits) { @waiting.add(page) }
+  @waiting.add_word(word, bits)
   bits
 }
 
 // The second half. It also clears any bit that was set after the word was read.
 pub fn Machine.clear(edit self, word: Size) {
   require word < @word_count()
+  claim if old @first_escape is none and @first_escape is some(escape) {
+    @has_escaped(escape.write)
+  }
 
-  for page in bitmap.pages_of(word, @dirty.harvest(word)) {
-    if @first_escape is none and @is_stale(page) and not @waiting.has(page) {
-      if @contents(page) is :written(write) { @first_escape = Escape { write, cause: :bit_wiped } }
+  if @first_escape is none and @unread_write(word) is some(write) {
+    @first_escape = Escape { write, cause: :bit_wiped }
+  }
+
+  _ = @dirty.harvest(word)
+}
+
+// Finds a write that nothing but its bit in this word would get copied.
+fn Machine.unread_write(self, word: Size) -> Write? {
+  require word < @word_count()
+
+  for page in bitmap.pages_of(word, @dirty.words[word]) {
+    if @contents(page) is :written(write) and @is_stale(page) and not @waiting.has(page) {
+      return write
     }
   }
+
+  none
 }
 
 // Protects the pages that `bits` stands for, as the value of the word at `word`.
 pub fn Machine.protect_stage_1(edit self, word: Size, bits: u64) {
-  for page in bitmap.pages_of(word, bits) { @tables.protect_stage_1(page) }
+  claim identical(self, Machine { ..old self, tables: @tables })
+  claim @tables.layout == old @tables.layout
+    and @tables.writable_pages == old @tables.writable_pages
+  claim every page: Size {
+    @tables.is_open_in_stage_1(page)
+      == (not bitmap.covers(word, bits, page) and (old @tables).is_open_in_stage_1(page))
+  }
+
+  pages = bitmap.pages_of(word, bits)
+  for index, page in pages {
+    invariant every other: Size {
+      @tables.is_open_in_stage_1(other)
+        == (not pages[..index].has(other) and (old @tables).is_open_in_stage_1(other))
+    }
+
+    @tables.protect_stage_1(page)
+  }
 }
 
 pub fn Machine.protect_stage_2(edit self, word: Size, bits: u64) {
-  for page in bitmap.pages_of(word, bits) { @tables.protect_stage_2(page) }
+  claim identical(self, Machine { ..old self, tables: @tables })
+  claim @tables.layout == old @tables.layout
+    and @tables.writable_addresses == old @tables.writable_addresses
+  claim every page, is_writable in @tables.writable_pages {
+    is_writable == (not bitmap.covers(word, bits, page) and (old @tables.writable_pages)[page])
+  }
+
+  pages = bitmap.pages_of(word, bits)
+  for index, page in pages {
+    invariant every other, is_writable in @tables.writable_pages {
+      is_writable == (not pages[..index].has(other) and (old @tables.writable_pages)[other])
+    }
+
+    @tables.protect_stage_2(page)
+  }
+}
+
+// The command doesn't call this. It makes the same calls as the standard plan's `atomic` block, to
+// prove that they're safe when nothing comes between them.
+pub fn harvest_in_one_step(edit machine: Machine, word: Size) {
+  require word < machine.word_count()
+  claim if (old machine).is_safe() { machine.is_safe() }
+
+  bits = machine.harvest(word)
+  machine.protect_stage_1(word, bits)
+  machine.protect_stage_2(word, bits)
 }
 
 pub fn Machine.waiting_pages(self, word: Size) -> List<Size> {
@@ -156,6 +271,8 @@ pub fn Machine.waiting_pages(self, word: Size) -> List<Size> {
 
 pub fn Machine.copy_page(edit self, page: Size) {
   require page < @page_count()
+  claim if (old self).is_safe() { @is_safe() }
+  claim not @is_stale(page) and @memory == old @memory
 
   @destination[page] = @contents(page)
   @waiting.remove(page)
@@ -163,12 +280,19 @@ pub fn Machine.copy_page(edit self, page: Size) {
 
 // Pauses the guest for good, and makes the final copy. Returns how many pages that sent.
 pub fn Machine.finish(edit self) -> Size {
-  @is_paused = true
-  for word in 0..@word_count() { _ = @harvest(word) }
+  claim @is_paused and @memory == old @memory and @first_escape == old @first_escape
+  claim if (old self).is_safe() {
+    every page in 0..@page_count() { not @is_stale(page) }
+  }
 
+  @is_paused = true
   var sent: Size = 0
   for page in 0..@page_count() {
-    if @waiting.has(page) {
+    invariant if (old self).is_safe() {
+      @is_safe() and every done in 0..page { not @is_stale(done) }
+    }
+
+    if @is_marked(page) {
       @copy_page(page)
       sent += 1
     }
@@ -179,6 +303,15 @@ pub fn Machine.finish(edit self) -> Size {
 
 // Compares the destination with the guest, page by page.
 pub fn Machine.audit(self) -> Audit {
+  claim result.first_escape == @first_escape
+  claim result.is_clean()
+    == (@first_escape is none and every page in 0..@page_count() { not @is_stale(page) })
+  claim if result.first_lost is some(write) {
+    write.page < @page_count()
+      and @contents(write.page) == :written(write)
+      and @is_stale(write.page)
+  }
+
   var stale_count: Size = 0, first_lost: Write? = none
   for page in 0..@page_count() {
     if not @is_stale(page) { continue }

@@ -4,12 +4,6 @@ const to_page_3 = Address { writer: 0, virtual_page: 0 }
 const to_page_64 = Address { writer: 0, virtual_page: 1 }
 const to_page_5 = Address { writer: 0, virtual_page: 2 }
 
-fn Machine.harvest_and_protect(edit self, word: Size) {
-  bits = @harvest(word)
-  @protect_stage_1(word, bits)
-  @protect_stage_2(word, bits)
-}
-
 fn Machine.copy_waiting(edit self) {
   for word in 0..@word_count() {
     for page in @waiting_pages(word) { @copy_page(page) }
@@ -29,7 +23,7 @@ fn fresh() -> Machine {
 fn after_first_round() -> Machine {
   var machine = fresh()
   machine.begin_round()
-  for word in 0..2 { machine.harvest_and_protect(word) }
+  for word in 0..2 { harvest_in_one_step(edit machine, word) }
   machine.copy_waiting()
   machine
 }
@@ -58,7 +52,7 @@ test "the final copy sends just the pages that were written since their last cop
 test "a page that's both dirty and waiting counts once" {
   var machine = after_first_round()
   machine.write(to_page_3)
-  machine.harvest_and_protect(0)
+  harvest_in_one_step(edit machine, 0)
   machine.write(to_page_3)
 
   expect machine.dirty.has(3) and machine.waiting_pages(0) == [3]

@@ -24,10 +24,8 @@ fn no_write_is_unmarked() -> Bool {
   true
 }
 
-// A page that's clean and writable would show a harvest that was caught halfway. The final copy
-// protects nothing, since nobody writes after it.
+// A page that's clean and writable would show a harvest that was caught halfway.
 fn clean_pages_are_protected() -> Bool {
-  if Guest.is_paused { return true }
   for page, addresses in Guest.tables.layout.addresses {
     is_writable = Guest.tables.writable_pages[page]
       or addresses.any(at => Guest.tables.writable_addresses[at.writer][at.virtual_page])
