@@ -1,7 +1,7 @@
 // The command: reads the options, runs one migration and prints its report.
 import cli
 import io
-import ./migration { Guest, Limits, Workload }
+import ./migration { Guest, Limits, RoundCount, Workload }
 import ./plan
 import ./report
 
@@ -17,7 +17,7 @@ data Options {
   working_set: PageCount = 64,  // virtual pages that each writer uses
   write_rate: Size = 40,        // the guest's writes for every 100 turns of the migration
   pause_at: Size = 16,          // pause the guest once no more than N pages remain
-  max_rounds: Size = 30,        // pause it anyway after N rounds
+  max_rounds: RoundCount = 30,  // pause it anyway after N rounds
   seed: Int = 1,                // chooses the page tables, the writes and the order of turns
 }
 

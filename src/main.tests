@@ -33,11 +33,18 @@ test "a guest that never settles is paused at the limit on rounds" with scenario
 }
 
 test "a number that's out of range is refused" with scenarios {
-  option =
-    each("--pages", "--working-set", "--writers", "--write-rate", "--pause-at", "--max-rounds")
+  option = each("--pages", "--working-set", "--writers", "--write-rate", "--pause-at")
   with_tool(() => {
     result = run_command("{option} {each("-1", "9223372036854775807", "many")}")
     expect result.exit_code == 2 and result.stdout == "" and result.stderr.contains(option)
+  })
+}
+
+test "a run needs a page, an address and a round" with scenarios {
+  option = each("--pages", "--working-set", "--max-rounds")
+  with_tool(() => {
+    result = run_command("{option} {each("0", "-1", "many")}")
+    expect result.exit_code == 2 and result.stderr.contains(option)
   })
 }
 

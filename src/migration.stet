@@ -25,8 +25,10 @@ pub shared port Guest = Machine {
 
 pub data Workload { pages: Size, writers: Size, working_set: Size, write_rate: Size, seed: Int }
 
+pub type RoundCount = Int where 1 <= it
+
 // When to stop the rounds and pause the guest.
-pub data Limits { pause_at: Size, max_rounds: Size }
+pub data Limits { pause_at: Size, max_rounds: RoundCount }
 
 // Pages sent in each round, and in the final pause.
 pub data Sent { rounds: List<Size>, final_pause: Size }
@@ -64,7 +66,8 @@ fn run_writer(writer: Size, workload: Workload) {
 }
 
 fn migrate(steps: [Step], limits: Limits) -> Sent {
-  var rounds = List<Size>()
+  // Even a small guest gets one round, or the run would pass without trying the plan.
+  var rounds: List<Size> = [run_round(steps)]
   while Guest.marked_count() > limits.pause_at and rounds.size < limits.max_rounds {
     rounds.push(run_round(steps))
   }

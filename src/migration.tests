@@ -78,9 +78,8 @@ test "the guest is paused as soon as few enough pages remain" {
   expect sent.rounds == [66] and sent.final_pause <= 12
 }
 
-test "a guest that's small enough is paused without any rounds" {
-  expect run(busy(1), standard, Limits { pause_at: 66, max_rounds: 4 })
-    == Sent { rounds: [], final_pause: 66 }
+test "a guest that's small enough to pause at once still gets one round" {
+  expect run(busy(1), standard, Limits { pause_at: 66, max_rounds: 4 }).rounds == [66]
 }
 
 table Design           | steps: Str                          | is_safe: Bool {
