@@ -6,6 +6,8 @@
   stage 2 gave it, as a shadow table or a TLB does, so both matter.
 - **How does a run go wrong?** Under the spec's rules it can't. So the user may describe another
   order of steps, and the spec's order is the default.
+- **Is a write between clearing and re-protection always an escape?** Not here. If its page is still
+  waiting, the copy carries it. So `harvest,protect2,protect1,copy` passes, though it isn't one step.
 - **How few is "few", and what if the guest never gets there?** The number is an option. So is a
   limit on rounds, after which the guest is paused anyway and the report says so.
 
@@ -19,3 +21,13 @@
 5. In any order of steps, a run that breaks rule 3 or 4 is never called a success, and the write
    that it names really escaped.
 6. Nothing is written once the guest is paused.
+
+## Other rules
+- Every page starts out dirty and writable, so round 1 sends them all. There's always a round 1.
+- A trap, its mark in the bitmap and the write itself are one step. So is the copy of one page.
+- A writer's virtual pages lead to random pages, so writers may share a page or have aliases of it.
+- Rounds and writes are numbered from 1. Pages, virtual pages and writers are numbered from 0.
+- "Lost for good" names the latest write to a page that differs at the end. Of several such pages,
+  it takes the one whose write came first.
+- A plan must begin with `harvest` or `read`, and have a `copy`. It may repeat an action.
+- A pause that the limit on rounds forces isn't a failure.

@@ -37,3 +37,10 @@ expect_text out 'round 1: 1,048,576 pages'
 mv out first
 expect_exit 0 "$PROGRAM" --pages 1048576 --writers 64 --working-set 16384 --pause-at 16384
 diff first out
+
+# A report that can't be written mustn't look like either verdict.
+if [ -e /dev/full ]; then
+  code=0
+  "$PROGRAM" > /dev/full 2> err || code=$?
+  [ "$code" = 3 ] || { echo "a lost report: expected exit code 3, but got $code"; exit 1; }
+fi
