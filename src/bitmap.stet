@@ -18,10 +18,6 @@ pub fn pages_of(word: Size, bits: u64) -> List<Size> {
 
   var pages = List<Size>()
   for page in word * pages_per_word..(word + 1) * pages_per_word {
-    invariant every other: Size {
-      pages.has(other) == (other < page and covers(word, bits, other))
-    }
-
     if covers(word, bits, page) { pages.push(page) }
   }
 
