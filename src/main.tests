@@ -3,6 +3,30 @@ import server/scenarios { CommandResult, run_command }
 
 fn with_tool(scene: fn()) { scenarios.run(main, autostart: false, scene) }
 
+const readme: [u8] = embed "../README.md"
+
+// The options of each command that README.md shows, and the output that it shows below it.
+fn readme_examples() -> List<(Text, Text)> {
+  var examples = List<(Text, Text)>()
+  for paragraph in readme.utf8_lossy().split_text("\n\n") {
+    example = paragraph.strip_prefix("    $ tmp/harvester") else continue
+    (options, output) = example.replace("\n    ", "\n").cut('\n')
+    examples.push((options.trim(), "{output else ""}\n"))
+  }
+
+  examples
+}
+
+expect readme_examples().size == 2
+
+test "the README's examples print just what it shows" with scenarios {
+  (index, exit_code) = each((0, 0), (1, 1))
+  (options, stdout) = readme_examples()[index]
+  with_tool(() => {
+    expect run_command(options) == CommandResult { exit_code, stdout }
+  })
+}
+
 test "a guest that doesn't write is sent in one round" with scenarios {
   with_tool(() => {
     expect run_command(each("--pages 100 --writers 0", "--pages 100 --write-rate 0"))
