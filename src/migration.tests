@@ -59,12 +59,29 @@ test "however the tasks are scheduled, a seed gives the same run" {
 }
 
 test "the counts are those of the copies that were made" {
-  sent = run(busy(1), standard, four_rounds)
+  steps = each(standard, standard + standard)
+  sent = run(busy(1), steps, four_rounds)
   expect sent.rounds.size == 4 and sent.rounds.all(count => count > 0)
   expect sent.rounds.sum() == Guest.copy_page.calls.size
   for writer in 0..3 {
     expect Guest.write.calls.any(call => call.args.address.writer == writer)
   }
+}
+
+test "a round that reads twice protects the pages of both reads" {
+  // The guest is idle, so the second read finds nothing.
+  steps = plan.parse("harvest,{each("harvest", "read")},protect1+protect2,copy")
+  _ = run(Workload { ..busy(1), write_rate: 0 }, steps, four_rounds)
+  expect Guest.dirty.words == [0, 0] and clean_pages_are_protected()
+}
+
+test "a write is stamped with the round that it landed in" {
+  sent = run(busy(1), standard, Limits { pause_at: 0, max_rounds: each(1, 2, 3) })
+  latest = Guest.memory.first_where(
+    contents => contents is :written(write) and write.number == Guest.write_count
+  )
+
+  expect latest is some(:written(write)) and write.round == sent.rounds.size
 }
 
 test "an idle guest takes one round, and has nothing left for the pause" {
