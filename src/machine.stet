@@ -2,6 +2,7 @@
 // migration, and other tasks may run between any two of them.
 import ./bitmap { Bitmap }
 import ./layout { Address, Layout }
+import ./plan { Action }
 import ./tables { Route, Tables }
 
 // Writes are numbered from 1, in the order that they land.
@@ -255,15 +256,21 @@ pub fn Machine.protect_stage_2(edit self, word: Size, bits: u64) {
   }
 }
 
-// The command doesn't call this. It makes the same calls as the standard plan's `atomic` block, to
-// prove that they're safe when nothing comes between them.
-pub fn harvest_in_one_step(edit machine: Machine, word: Size) {
-  require word < machine.word_count()
-  claim if (old machine).is_safe() { machine.is_safe() }
+// Takes one of a plan's actions on a word. `seen` is the bits that the round has read from it,
+// which are the pages to protect. Returns those, along with any bits that this action read.
+pub fn Machine.act(edit self, action: Action, word: Size, seen: u64) -> u64 {
+  require word < @word_count()
+  claim result == if action is :harvest | :read { seen | old @dirty.words[word] } else { seen }
 
-  bits = machine.harvest(word)
-  machine.protect_stage_1(word, bits)
-  machine.protect_stage_2(word, bits)
+  match action {
+    :harvest => return seen | @harvest(word)
+    :read => return seen | @read(word)
+    :clear => @clear(word)
+    :protect1 => @protect_stage_1(word, seen)
+    :protect2 => @protect_stage_2(word, seen)
+  }
+
+  seen
 }
 
 pub fn Machine.waiting_pages(self, word: Size) -> List<Size> {

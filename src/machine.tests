@@ -1,4 +1,5 @@
 import random
+import ./migration { harvest_in_one_step }
 
 const to_page_3 = Address { writer: 0, virtual_page: 0 }
 const to_page_64 = Address { writer: 0, virtual_page: 1 }

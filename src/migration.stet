@@ -1,4 +1,6 @@
 // The tasks: one for each writer, and one that migrates the guest while they run.
+part one_step
+
 import random
 import tasks
 import ./layout { Address, Layout }
@@ -9,11 +11,7 @@ import ./turns { Schedule, Turns }
 pub shared port Guest = Machine {
   write,
   begin_round,
-  harvest,
-  read,
-  clear,
-  protect_stage_1,
-  protect_stage_2,
+  act,
   copy_page,
   finish,
   word_count,
@@ -99,19 +97,10 @@ fn run_round(steps: [Step]) -> Size {
 }
 
 // No write can land between these actions. Returns `seen`, along with any bits that they read.
-fn act_as_one(actions: [Action], word: Size, seen: u64) -> u64 {
+fn act_as_one(actions: [Action], word: Size, seen: u64) -> u64 uses Guest {
   atomic Guest {
     var bits = seen
-    for action in actions {
-      match action {
-        :harvest => bits |= Guest.harvest(word)
-        :read => bits |= Guest.read(word)
-        :clear => Guest.clear(word)
-        :protect1 => Guest.protect_stage_1(word, bits)
-        :protect2 => Guest.protect_stage_2(word, bits)
-      }
-    }
-
+    for action in actions { bits = Guest.act(action, word, bits) }
     bits
   }
 }

@@ -2,6 +2,7 @@
 import random
 import ./layout { Address, Layout }
 import ./machine { Machine }
+import ./migration
 
 // Pages 0 and 63 share the bitmap's first word, and two writers share page 63.
 table Target   | writer: Size | virtual_page: Size | page: Size {
@@ -83,7 +84,7 @@ fn apply(edit guest: Machine, move: Move) {
 fn after_first_round() -> Machine {
   var rng = random.new(1)
   var guest = Machine.new(Layout.new(65, [[0, 63], [63, 64]], edit rng))
-  for word in 0..2 { machine.harvest_in_one_step(edit guest, word) }
+  for word in 0..2 { migration.harvest_in_one_step(edit guest, word) }
   for page in 0..65 { guest.copy_page(page) }
   guest
 }

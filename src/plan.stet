@@ -11,6 +11,14 @@ pub type Action = harvest | read | clear | protect1 | protect2
 
 pub type Step = each_word(List<Action>) | copy_pages
 
+// What the parser makes of the standard plan, and the actions that its harvest is proved for.
+pub const standard_steps = parse(standard)
+pub const standard_actions: [Action; 3] = [:harvest, :protect1, :protect2]
+
+pub proof fn standard_plan_harvests_and_copies() {
+  claim standard_steps is [:each_word(actions), :copy_pages] and actions == standard_actions
+}
+
 pub table Problem | message: LogLine {
   unknown_action  | "may only name harvest, read, clear, protect1, protect2 and copy"
   copy_is_joined  | "can't join copy to another action"
