@@ -66,6 +66,11 @@ pub type Machine {
     }
   }
 
+  // Only a plan's actions can make a safe machine unsafe.
+  claim every method except [act, harvest, clear] {
+    if (old self).is_safe() { @is_safe() }
+  }
+
   // A write is only ever found in its own page, and the next one's number is new.
   claim every page in 0..@memory.size {
     is_past(@memory[@tables.layout.frames[page]], page, @write_count)
@@ -148,7 +153,7 @@ pub fn Machine.marked_count(self) -> Int {
 }
 
 pub fn Machine.begin_round(edit self) {
-  claim if (old self).is_safe() { @is_safe() }
+  claim @round == old @round + 1
 
   @round += 1
 }
@@ -156,7 +161,6 @@ pub fn Machine.begin_round(edit self) {
 // A trap, its mark in the log and the write itself are one step.
 pub fn Machine.write(edit self, address: Address) {
   require @tables.layout.maps(address), not @is_paused
-  claim if (old self).is_safe() { @is_safe() }
   claim @is_stale(@tables.layout.page_at(address))
 
   page = @tables.layout.page_at(address)
@@ -281,7 +285,6 @@ pub fn Machine.waiting_pages(self, word: Size) -> List<Size> {
 
 pub fn Machine.copy_page(edit self, page: Size) {
   require page < @page_count()
-  claim if (old self).is_safe() { @is_safe() }
   claim not @is_stale(page) and @memory == old @memory
 
   @destination[page] = @contents(page)

@@ -24,6 +24,15 @@ data Options {
 Options is cli.Cli { plan as "--plan STEPS" }
 
 fn main() -> u8 {
+  // The steps that it takes are those of the plan that it was given.
+  claim before migration.run(_, steps, _) {
+    any cli.read<Options>(_) returned options { plan.parse(options.plan) returned steps }
+  }
+
+  // Nothing else changes the guest.
+  claim migration.run.calls.size <= 1
+  claim never uses Guest except [migration.run, Guest.audit]
+
   options = cli.read<Options>("harvester") catch e { return cli.report(e) }
   steps = plan.parse(options.plan) catch problem {
     return cli.report(cli.invalid("harvester", "--plan {problem.message}"))

@@ -37,12 +37,23 @@ const schedule_stream = 1
 const first_writer_stream = 2
 
 pub fn Workload.machine(self) -> Machine {
+  claim result.is_safe()
+
   var rng = random.stream(@seed, layout_stream)
   Machine.new(Layout.random(@pages, @writers, @working_set, edit rng))
 }
 
 // Migrates the guest while its writers run.
 pub fn run(workload: Workload, steps: [Step], limits: Limits) -> Sent {
+  // Under the standard plan, the only actions are those of `harvest_in_one_step`. Every other
+  // operation keeps the machine safe by itself, so the order of turns doesn't matter.
+  claim never uses Guest.act except [act_as_one]
+  claim before act_as_one(actions, _, _) {
+    if steps == plan.standard_steps { actions == plan.standard_actions }
+  }
+
+  claim if succeeds { migrate returned result }
+
   rng = random.stream(workload.seed, schedule_stream)
   with Turns = Schedule.new(rng, workload.writers, workload.write_rate) {
     (sent, _) = tasks.all(
@@ -55,6 +66,12 @@ pub fn run(workload: Workload, steps: [Step], limits: Limits) -> Sent {
 }
 
 fn run_writer(writer: Size, workload: Workload) {
+  // A writer only writes if the guest was running when it looked, earlier in the same turn.
+  claim before Guest.write(_) {
+    last Guest.is_running returned true
+      and after turns.wait(_) returned _ { Guest.is_running returned true }
+  }
+
   var rng = random.stream(workload.seed, first_writer_stream + writer)
   turns.wait(:writer(writer))
   while Guest.is_running() {
@@ -64,6 +81,25 @@ fn run_writer(writer: Size, workload: Workload) {
 }
 
 fn migrate(steps: [Step], limits: Limits) -> Sent {
+  // The counts are those that the rounds and the final copy gave.
+  claim if succeeds {
+    result.rounds == run_round.calls.map(call => call.result else 0)
+  }
+
+  claim if succeeds { Guest.finish returned result.final_pause }
+
+  // Another round only begins while too many pages remain, and only the limit cuts them short.
+  claim if succeeds { 1 <= result.rounds.size <= limits.max_rounds }
+  claim before run_round(_) {
+    not run_round called or last Guest.marked_count returned count and count > limits.pause_at
+  }
+
+  claim before Guest.finish() {
+    last Guest.marked_count returned count
+      and (count <= limits.pause_at or run_round.calls.size == limits.max_rounds)
+      and after run_round(_) returned _ { Guest.marked_count called }
+  }
+
   // Even a small guest gets one round, or the run would pass without trying the plan.
   var rounds: List<Size> = [run_round(steps)]
   while Guest.marked_count() > limits.pause_at and rounds.size < limits.max_rounds {
@@ -79,6 +115,9 @@ fn migrate(steps: [Step], limits: Limits) -> Sent {
 
 // Returns how many pages the round sent.
 fn run_round(steps: [Step]) -> Size {
+  claim if succeeds { result == Guest.copy_page.calls.size }
+  claim Guest.begin_round.calls.size == 1
+
   Guest.begin_round()
 
   // The bits that this round has read so far, which are the pages that it protects.
@@ -98,6 +137,13 @@ fn run_round(steps: [Step]) -> Size {
 
 // No write can land between these actions. Returns `seen`, along with any bits that they read.
 fn act_as_one(actions: [Action], word: Size, seen: u64) -> u64 uses Guest {
+  // It takes each action in order, and passes on the bits that the one before returned.
+  claim Guest.act.calls.map(call => call.args.action) == actions
+  claim if actions.is_empty() { result == seen } else { last Guest.act returned result }
+  claim before Guest.act(_, at, bits) {
+    at == word and (if Guest.act called { last Guest.act returned bits } else { bits == seen })
+  }
+
   atomic Guest {
     var bits = seen
     for action in actions { bits = Guest.act(action, word, bits) }
