@@ -71,6 +71,16 @@ pub type Machine {
     if (old self).is_safe() { @is_safe() }
   }
 
+  // Only a write changes the guest, and only a copy changes the destination.
+  claim every method except [write] { @memory == old @memory and @write_count == old @write_count }
+  claim every method except [copy_page, finish] { @destination == old @destination }
+  claim every method { @tables.layout == old @tables.layout }
+
+  // A guest that's paused stays paused, and its memory never changes again.
+  claim every method {
+    if old @is_paused { @is_paused and @memory == old @memory }
+  }
+
   // A write is only ever found in its own page, and the next one's number is new.
   claim every page in 0..@memory.size {
     is_past(@memory[@tables.layout.frames[page]], page, @write_count)
@@ -162,6 +172,19 @@ pub fn Machine.begin_round(edit self) {
 pub fn Machine.write(edit self, address: Address) {
   require @tables.layout.maps(address), not @is_paused
   claim @is_stale(@tables.layout.page_at(address))
+
+  // It lands in the page that its address leads to, and in no other.
+  claim @write_count == old @write_count + 1
+  claim every page in 0..@page_count() {
+    if page == @tables.layout.page_at(address) {
+      @contents(page) is :written(write)
+        and write.number == @write_count
+        and write.round == @round
+        and write.address == address
+    } else {
+      @contents(page) == (old self).contents(page)
+    }
+  }
 
   page = @tables.layout.page_at(address)
   route = @tables.walk(address)
@@ -285,7 +308,13 @@ pub fn Machine.waiting_pages(self, word: Size) -> List<Size> {
 
 pub fn Machine.copy_page(edit self, page: Size) {
   require page < @page_count()
-  claim not @is_stale(page) and @memory == old @memory
+  claim not @is_stale(page) and not @waiting.has(page) and @dirty == old @dirty
+  claim every other in 0..@page_count() {
+    if other != page {
+      @destination[other] == (old @destination)[other]
+        and @waiting.has(other) == (old @waiting).has(other)
+    }
+  }
 
   @destination[page] = @contents(page)
   @waiting.remove(page)
@@ -293,7 +322,14 @@ pub fn Machine.copy_page(edit self, page: Size) {
 
 // Pauses the guest for good, and makes the final copy. Returns how many pages that sent.
 pub fn Machine.finish(edit self) -> Size {
-  claim @is_paused and @memory == old @memory and @first_escape == old @first_escape
+  claim @is_paused and @first_escape == old @first_escape
+
+  // It sends the marked pages and no others, so it can't hide a write that was lost.
+  claim result == range_list(0, @page_count()).count(page => (old self).is_marked(page))
+  claim every page in 0..@page_count() {
+    @is_stale(page) == ((old self).is_stale(page) and not (old self).is_marked(page))
+  }
+
   claim if (old self).is_safe() {
     every page in 0..@page_count() { not @is_stale(page) }
   }
@@ -301,6 +337,17 @@ pub fn Machine.finish(edit self) -> Size {
   @is_paused = true
   var sent: Size = 0
   for page in 0..@page_count() {
+    invariant @dirty == old @dirty and @memory == old @memory
+    invariant sent == range_list(0, page).count(done => (old self).is_marked(done))
+    invariant every other in 0..@page_count() {
+      if other < page {
+        @is_stale(other) == ((old self).is_stale(other) and not (old self).is_marked(other))
+      } else {
+        @is_stale(other) == (old self).is_stale(other)
+          and @is_marked(other) == (old self).is_marked(other)
+      }
+    }
+
     invariant if (old self).is_safe() {
       @is_safe() and every done in 0..page { not @is_stale(done) }
     }
@@ -316,13 +363,21 @@ pub fn Machine.finish(edit self) -> Size {
 
 // Compares the destination with the guest, page by page.
 pub fn Machine.audit(self) -> Audit {
-  claim result.first_escape == @first_escape
+  claim result.first_escape == @first_escape and result.write_count == @write_count
+  claim result.stale_count == range_list(0, @page_count()).count(page => @is_stale(page))
   claim result.is_clean()
     == (@first_escape is none and every page in 0..@page_count() { not @is_stale(page) })
   claim if result.first_lost is some(write) {
     write.page < @page_count()
       and @contents(write.page) == :written(write)
       and @is_stale(write.page)
+  }
+
+  // If any write is lost then one is named, and no page that differs holds an earlier one.
+  claim every page in 0..@page_count() {
+    if @is_stale(page) and @contents(page) is :written(write) {
+      result.first_lost is some(named) and named.number <= write.number
+    }
   }
 
   var stale_count: Size = 0, first_lost: Write? = none

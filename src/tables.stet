@@ -46,6 +46,15 @@ pub fn Tables.walk(edit self, address: Address) -> Route {
   require @layout.maps(address)
   claim @layout == old @layout
   claim if not (old self).is_open(@layout.page_at(address)) { result is :trapped }
+
+  // It doesn't trap if either stage allows the write, or every plan that protects one would pass.
+  claim (result is :cached) == (old @writable_addresses)[address.writer][address.virtual_page]
+  claim if result is not :cached {
+    (result is :refilled) == (old @writable_pages)[@layout.page_at(address)]
+      and @writable_pages[@layout.page_at(address)]
+  }
+
+  claim @writable_addresses[address.writer][address.virtual_page]
   claim every page: Size {
     if page != @layout.page_at(address) and @is_open(page) { (old self).is_open(page) }
   }
