@@ -1,6 +1,7 @@
 // The command: reads the options, runs one migration and prints its report.
 import cli
 import io
+import ./machine { Machine }
 import ./migration { Guest, Limits, RoundCount, Workload }
 import ./plan
 import ./report
@@ -32,6 +33,23 @@ fn main() -> u8 {
   // Nothing else changes the guest.
   claim migration.run.calls.size <= 1
   claim never uses Guest except [migration.run, Guest.audit]
+
+  // The report is of that run and of one audit, which is made after it.
+  claim Machine.audit.calls.size <= 1
+  claim before Machine.audit(_) { migration.run returned _ }
+  claim before report.describe(sent, _, audit) {
+    migration.run returned sent and Machine.audit returned audit
+  }
+
+  claim before io.write_stdout(text) {
+    any report.describe(_) returned described { text == described.bytes }
+  }
+
+  // Once a run has begun, it exits with 0 just if that audit was clean and the report was written.
+  claim if migration.run called {
+    (result == 0)
+      == (io.write_stdout returned _ and any Machine.audit(_) returned audit { audit.is_clean() })
+  }
 
   options = cli.read<Options>("harvester") catch e { return cli.report(e) }
   steps = plan.parse(options.plan) catch problem {

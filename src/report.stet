@@ -5,6 +5,8 @@ import ./migration { Limits, Sent }
 const kib_per_page = 4
 
 pub fn describe(sent: Sent, limits: Limits, audit: Audit) -> Text {
+  claim result.ends_with(describe_audit(audit))
+
   var text = ""
   for index, count in sent.rounds { text.add("round {index + 1}: {pages(count)}\n") }
 
@@ -16,6 +18,8 @@ pub fn describe(sent: Sent, limits: Limits, audit: Audit) -> Text {
 }
 
 fn describe_audit(audit: Audit) -> Text {
+  claim result.starts_with("ok") == (audit.first_escape is none and audit.stale_count == 0)
+
   if audit.is_clean() {
     writes = audit.write_count.with_noun("write", "writes")
     return "ok: {writes}, none escaped, and the destination equals the guest\n"
