@@ -24,10 +24,17 @@ data Options {
 
 Options is cli.Cli { plan as "--plan STEPS" }
 
+claim Options {}.plan == plan.standard
+
 fn main() -> u8 {
-  // The steps that it takes are those of the plan that it was given.
-  claim before migration.run(_, steps, _) {
-    any cli.read<Options>(_) returned options { plan.parse(options.plan) returned steps }
+  // The run is the one that the options ask for.
+  claim before migration.run(workload, steps, limits) {
+    any cli.read<Options>(_) returned options {
+      Options { pages, writers, working_set, write_rate, pause_at, max_rounds, seed, .. } = options
+      plan.parse(options.plan) returned steps
+        and workload == Workload { pages, writers, working_set, write_rate, seed }
+        and limits == Limits { pause_at, max_rounds }
+    }
   }
 
   // Nothing else changes the guest.
@@ -37,8 +44,8 @@ fn main() -> u8 {
   // The report is of that run and of one audit, which is made after it.
   claim Machine.audit.calls.size <= 1
   claim before Machine.audit(_) { migration.run returned _ }
-  claim before report.describe(sent, _, audit) {
-    migration.run returned sent and Machine.audit returned audit
+  claim before report.describe(sent, limits, audit) {
+    migration.run(_, _, limits) returned sent and Machine.audit returned audit
   }
 
   claim before io.write_stdout(text) {

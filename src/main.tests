@@ -56,6 +56,13 @@ test "a guest that never settles is paused at the limit on rounds" with scenario
   })
 }
 
+test "by default, a guest that never settles gets 30 rounds" with scenarios {
+  with_tool(() => {
+    result = run_command("--pages 1 --write-rate 2000 --pause-at 0")
+    expect result.exit_code == 0 and result.stdout.contains("round 30: 1 page\nfinal pause: ")
+  })
+}
+
 test "a number that's out of range is refused" with scenarios {
   option = each("--pages", "--working-set", "--writers", "--write-rate", "--pause-at")
   with_tool(() => {

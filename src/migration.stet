@@ -98,6 +98,7 @@ fn migrate(steps: [Step], limits: Limits) -> Sent {
     last Guest.marked_count returned count
       and (count <= limits.pause_at or run_round.calls.size == limits.max_rounds)
       and after run_round(_) returned _ { Guest.marked_count called }
+      and after turns.wait(_) returned _ { Guest.marked_count called }
   }
 
   // Even a small guest gets one round, or the run would pass without trying the plan.

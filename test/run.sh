@@ -38,6 +38,9 @@ mv out first
 expect_exit 0 "$PROGRAM" --pages 1048576 --writers 64 --working-set 16384 --pause-at 16384
 diff first out
 
+# No machine has room for this many writers.
+expect_exit 102 "$PROGRAM" --writers 72057594037927936
+
 # A report that can't be written mustn't look like either verdict.
 if [ -e /dev/full ]; then
   code=0
