@@ -57,18 +57,45 @@ fails the run, even if a later write happens to get the page copied. A run tries
 so an `ok` doesn't show that a plan of your own is safe. Try more seeds, and a higher `--write-rate`.
 
 ## What's proved, and what's tested
-Proved, for a guest of any size:
+### Proved, for a guest of any size
+Under the default plan:
+- A machine is *safe* if nothing has escaped, every page that the destination lacks is dirty or
+  waiting, and no clean page is writable in either stage. It starts out safe.
+- The command's `atomic` block keeps it safe, and leaves each of the word's dirty pages clean,
+  waiting and protected in both stages. The tasks take no other actions on the bitmap.
+- Everything else that a task can do to the machine keeps it safe too.
+- The final copy of a safe machine leaves the destination equal to the guest.
+
+Under any plan:
 - Harvesting a word returns exactly the bits that were set, and leaves the word zero.
-- From the start, and after any write, any copy, or a harvest and both protections taken as one
-  step, every page that the destination lacks is dirty or waiting, and no clean page is writable in
-  either stage. After such steps, the final copy leaves the destination equal to the guest.
-- With steps in any order, no escape goes unnoticed, and the first one that's recorded had really
-  escaped. The closing audit passes exactly when there was none and the two memories are equal.
+- A write changes its own page and no other, and gets a trap just if both stages refuse it. Nothing
+  else changes the guest's memory, and only a copy changes the destination.
+- No escape goes unnoticed, and the first one that's recorded had really escaped.
+- The final copy sends just the pages that are dirty or waiting. The audit counts the pages that
+  still differ, and names the earliest write that they hold.
+- The verdict is `ok` just if nothing escaped and no page differs. A run exits with 0 just if that's
+  so and its report was written.
+- A round's count is the number of copies that it made. Rounds go on while the count of remaining
+  pages is above `--pause-at`, up to `--max-rounds`.
 
-Only tested:
-- That the tasks take just those steps under the default plan, with no write in the middle of a
-  harvest. Simulated runs check the bitmap and both stages at every step.
-- The counts of pages, when the guest is paused, that a seed repeats its run, and reading a plan.
-- The report's words, including why a write escaped, and the exit code.
+### Where the proofs stop
+- The prover doesn't follow a value that tasks share. So it proves each step, and that the tasks take
+  no others, but not the conclusion that a whole run is safe in any order of turns. That rests on
+  Stet letting no task run during a call of the machine, or during an `atomic` block.
+- For the same reason, the block is proved as it runs on a machine that no task shares
+  (src/one_step.stet).
+- They're about calls that return, so they don't rule out a panic, a hang or running out of memory.
+- They take "dirty" and "waiting" from the same functions that the code uses to read a bitmap. Those
+  are tested against a plain set.
 
-That nothing is written once the guest is paused is checked on every write.
+### Checked at run time
+Every write checks that the guest isn't paused. That a writer looks first, in the same turn, is proved.
+
+### Only tested
+- Whole runs. Simulated runs of the default plan check the bitmap and both stages at every step, and
+  runs of generated plans are compared with a plain version that has no tasks or bitmaps.
+- That a round takes each of its steps on every word, protects all that it has read, copies every
+  waiting page and lets the writers run in between.
+- Counting the pages that remain, why a write escaped, and that a seed repeats its run.
+- Reading the options and a plan of your own, the report's other words, and the other exit codes.
+- The two examples above, which a test reads from this file.
