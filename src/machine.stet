@@ -337,7 +337,6 @@ pub fn Machine.finish(edit self) -> Size {
   @is_paused = true
   var sent: Size = 0
   for page in 0..@page_count() {
-    invariant @dirty == old @dirty and @memory == old @memory
     invariant sent == range_list(0, page).count(done => (old self).is_marked(done))
     invariant every other in 0..@page_count() {
       if other < page {
@@ -346,10 +345,6 @@ pub fn Machine.finish(edit self) -> Size {
         @is_stale(other) == (old self).is_stale(other)
           and @is_marked(other) == (old self).is_marked(other)
       }
-    }
-
-    invariant if (old self).is_safe() {
-      @is_safe() and every done in 0..page { not @is_stale(done) }
     }
 
     if @is_marked(page) {
