@@ -68,7 +68,7 @@ Under the default plan:
 
 Under any plan:
 - Harvesting a word returns exactly the bits that were set, and leaves the word zero.
-- A write changes its own page and no other, and gets a trap just if both stages refuse it. Nothing
+- A write changes its own page and no other, and marks it just if both stages refuse it. Nothing
   else changes the guest's memory, and only a copy changes the destination.
 - No escape goes unnoticed, and the first one that's recorded had really escaped.
 - The final copy sends just the pages that are dirty or waiting. The audit counts the pages that
@@ -79,17 +79,18 @@ Under any plan:
   pages is above `--pause-at`, up to `--max-rounds`.
 
 ### Where the proofs stop
-- The prover doesn't follow a value that tasks share. So it proves each step, and that the tasks take
-  no others, but not the conclusion that a whole run is safe in any order of turns. That rests on
-  Stet letting no task run during a call of the machine, or during an `atomic` block.
+- The prover doesn't follow a value that tasks share. So it proves each step, and that the tasks
+  take no others, but not the conclusion that a whole run is safe in any order of turns. That rests
+  on Stet letting no task run during a call of the machine, or during an `atomic` block.
 - For the same reason, the block is proved as it runs on a machine that no task shares
   (src/one_step.stet).
-- They're about calls that return, so they don't rule out a panic, a hang or running out of memory.
-- They take "dirty" and "waiting" from the same functions that the code uses to read a bitmap. Those
-  are tested against a plain set.
+- No proof rules out a panic, a hang or running out of memory.
+- The claims take "dirty" and "waiting" from the same functions that the code uses to read a bitmap.
+  Those are tested against a plain set.
 
 ### Checked at run time
-Every write checks that the guest isn't paused. That a writer looks first, in the same turn, is proved.
+That nothing is written once the guest is paused is checked on every write. It's proved that a
+writer first sees the guest running, in the same turn.
 
 ### Only tested
 - Whole runs. Simulated runs of the default plan check the bitmap and both stages at every step, and

@@ -186,6 +186,14 @@ pub fn Machine.write(edit self, address: Address) {
     }
   }
 
+  // It marks its page just if both stages refused it, so a flawed plan gets no help.
+  claim every page: Size {
+    is_refused = page == @tables.layout.page_at(address)
+      and not (old @tables.writable_addresses)[address.writer][address.virtual_page]
+      and not (old @tables.writable_pages)[page]
+    @dirty.has(page) == (is_refused or (old @dirty).has(page))
+  }
+
   page = @tables.layout.page_at(address)
   route = @tables.walk(address)
   if route is :trapped { @dirty.add(page) }
