@@ -41,6 +41,9 @@ diff first out
 # No machine has room for this many writers.
 expect_exit 102 "$PROGRAM" --writers 72057594037927936
 
+# A guest of 8 GiB takes about 300 MB to simulate, though no one of its tables is that large.
+expect_exit 102 env STET_MEMORY=200M "$PROGRAM" --pages 2097152
+
 # A report that can't be written mustn't look like either verdict.
 if [ -e /dev/full ]; then
   code=0
