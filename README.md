@@ -20,7 +20,8 @@ Build it with `stet build -o tmp/harvester`.
 `--seed` always give the same run. A guest of 4 GiB (`--pages 1048576`) takes about a second.
 
 It exits with 0 if no write escaped, 1 if one did, 2 for a wrong option, 3 if the report couldn't
-be written, and 102 if the guest doesn't fit in memory.
+be written, and 102 if the run doesn't fit in memory. It takes about 150 bytes for each page. The
+limit is the container's or the whole machine's, unless you set one, as in `STET_MEMORY=2G`.
 
 ## Trying your own design
 `--plan` gives the steps of a round. Commas separate steps, and actions joined by `+` happen as one.
@@ -73,8 +74,8 @@ Under any plan:
 - No escape goes unnoticed, and the first one that's recorded had really escaped.
 - The final copy sends just the pages that are dirty or waiting. The audit counts the pages that
   still differ, and names the earliest write that they hold.
-- The verdict is `ok` just if nothing escaped and no page differs. A run exits with 0 just if that's
-  so and its report was written.
+- The verdict is `ok` just if nothing escaped and no page differs. Unless it panics or runs out of
+  memory, a run exits with 0 just if that's so and its report was written.
 - A round's count is the number of copies that it made. Rounds go on while the count of remaining
   pages is above `--pause-at`, up to `--max-rounds`.
 

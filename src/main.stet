@@ -1,9 +1,10 @@
 // The command: reads the options, runs one migration and prints its report.
 import cli
 import io
+import tasks
 import ./machine { Machine }
 import ./migration { Guest, Limits, RoundCount, Workload }
-import ./plan
+import ./plan { Step }
 import ./report
 
 // A 52-bit address space, the largest that x86-64 or Arm has, holds 2^40 pages of 4 KiB.
@@ -28,7 +29,7 @@ claim Options {}.plan == plan.standard
 
 fn main() -> u8 {
   // The run is the one that the options ask for.
-  claim before migration.run(workload, steps, limits) {
+  claim before migrate_and_report(workload, steps, limits) {
     any cli.read<Options>(_) returned options {
       Options { pages, writers, working_set, write_rate, pause_at, max_rounds, seed, .. } = options
       plan.parse(options.plan) returned steps
@@ -37,26 +38,12 @@ fn main() -> u8 {
     }
   }
 
-  // Nothing else changes the guest.
-  claim migration.run.calls.size <= 1
-  claim never uses Guest except [migration.run, Guest.audit]
+  claim migrate_and_report.calls.size <= 1
+  claim never uses Guest except [migrate_and_report]
 
-  // The report is of that run and of one audit, which is made after it.
-  claim Machine.audit.calls.size <= 1
-  claim before Machine.audit(_) { migration.run returned _ }
-  claim before report.describe(sent, limits, audit) {
-    migration.run(_, _, limits) returned sent and Machine.audit returned audit
-  }
-
-  claim before io.write_stdout(text) {
-    any report.describe(_) returned described { text == described.bytes }
-  }
-
-  // Once a run has begun, it exits with 0 just if that audit was clean and the report was written.
-  claim if migration.run called {
-    (result == 0)
-      == (io.write_stdout returned _ and any Machine.audit(_) returned audit { audit.is_clean() })
-  }
+  // Only --help or a run that passed gives 0. Such a run does, unless it's stopped as it ends.
+  claim if result == 0 { cli.report returned 0 or migrate_and_report returned 0 }
+  claim if migrate_and_report returned 0 { result is 0 | 101 | 102 }
 
   options = cli.read<Options>("harvester") catch e { return cli.report(e) }
   steps = plan.parse(options.plan) catch problem {
@@ -66,6 +53,41 @@ fn main() -> u8 {
   Options { pages, writers, working_set, write_rate, pause_at, max_rounds, seed, .. } = options
   workload = Workload { pages, writers, working_set, write_rate, seed }
   limits = Limits { pause_at, max_rounds }
+
+  // The memory limit only applies inside an isolated call. Main itself could take all there is.
+  tasks.isolated(() => migrate_and_report(workload, steps, limits)) catch stop {
+    if stop.reason is :memory {
+      io.report(102, "harvester: the run doesn't fit in memory")
+    } else {
+      io.report(101, "harvester: {stop}")
+    }
+  }
+}
+
+// Builds the guest, migrates it and prints the report. Returns the exit code.
+fn migrate_and_report(workload: Workload, steps: [Step], limits: Limits) -> u8 {
+  claim before migration.run(run_workload, run_steps, run_limits) {
+    run_workload == workload and run_steps == steps and run_limits == limits
+  }
+
+  // Nothing else changes the guest.
+  claim migration.run.calls.size == 1
+  claim never uses Guest except [migration.run, Guest.audit]
+
+  // The report is of that run and of one audit, which is made after it.
+  claim Machine.audit.calls.size <= 1
+  claim before Machine.audit(_) { migration.run returned _ }
+  claim before report.describe(sent, shown_limits, audit) {
+    migration.run(_, _, shown_limits) returned sent and Machine.audit returned audit
+  }
+
+  claim before io.write_stdout(text) {
+    any report.describe(_) returned described { text == described.bytes }
+  }
+
+  // It returns 0 just if that audit was clean and the report was written.
+  claim (result == 0)
+    == (io.write_stdout returned _ and any Machine.audit(_) returned audit { audit.is_clean() })
 
   (sent, audit) = with Guest = workload.machine() {
     (migration.run(workload, steps, limits), Guest.audit()) catch _ {
