@@ -47,7 +47,18 @@ pub fn Workload.machine(self) -> Machine {
 pub fn run(workload: Workload, steps: [Step], limits: Limits) -> Sent {
   // Under the standard plan, the only actions are those of `harvest_in_one_step`. Every other
   // operation keeps the machine safe by itself, so the order of turns doesn't matter.
-  claim never uses Guest.act except [act_as_one]
+  claim never uses Guest except [
+    act_as_one,
+    Guest.write,
+    Guest.begin_round,
+    Guest.copy_page,
+    Guest.finish,
+    Guest.word_count,
+    Guest.waiting_pages,
+    Guest.marked_count,
+    Guest.is_running,
+  ]
+
   claim before act_as_one(actions, _, _) {
     if steps == plan.standard_steps { actions == plan.standard_actions }
   }
@@ -139,6 +150,7 @@ fn run_round(steps: [Step]) -> Size {
 // No write can land between these actions. Returns `seen`, along with any bits that they read.
 fn act_as_one(actions: [Action], word: Size, seen: u64) -> u64 uses Guest {
   // It takes each action in order, and passes on the bits that the one before returned.
+  claim never uses Guest except [Guest.act]
   claim Guest.act.calls.map(call => call.args.action) == actions
   claim if actions.is_empty() { result == seen } else { last Guest.act returned result }
   claim before Guest.act(_, at, bits) {
