@@ -107,6 +107,12 @@ pub spec fn Machine.is_safe(self) -> Bool {
     })
 }
 
+// Whether the destination equals the guest. It doesn't ask `is_stale`, as the audit does, so that a
+// slip there can't change both.
+spec fn Machine.has_arrived(self) -> Bool {
+  every page, frame in @tables.layout.frames { @destination[page] == @memory[frame] }
+}
+
 // Whether the guest holds this write, the destination doesn't, and nothing is going to copy it.
 spec fn Machine.has_escaped(self, write: Write) -> Bool {
   write.page < @page_count()
@@ -338,9 +344,7 @@ pub fn Machine.finish(edit self) -> Size {
     @is_stale(page) == ((old self).is_stale(page) and not (old self).is_marked(page))
   }
 
-  claim if (old self).is_safe() {
-    every page in 0..@page_count() { not @is_stale(page) }
-  }
+  claim if (old self).is_safe() { @has_arrived() }
 
   @is_paused = true
   var sent: Size = 0
@@ -368,8 +372,7 @@ pub fn Machine.finish(edit self) -> Size {
 pub fn Machine.audit(self) -> Audit {
   claim result.first_escape == @first_escape and result.write_count == @write_count
   claim result.stale_count == range_list(0, @page_count()).count(page => @is_stale(page))
-  claim result.is_clean()
-    == (@first_escape is none and every page in 0..@page_count() { not @is_stale(page) })
+  claim result.is_clean() == (@first_escape is none and @has_arrived())
   claim if result.first_lost is some(write) {
     write.page < @page_count()
       and @contents(write.page) == :written(write)
