@@ -54,8 +54,13 @@ refilled from stage 2:
     FAILED: the destination differs from the guest in 5 pages
 
 A write *escapes* when the destination lacks it and its page is neither dirty nor waiting. That
-fails the run, even if a later write happens to get the page copied. A run tries one order of turns,
-so an `ok` doesn't show that a plan of your own is safe. Try more seeds, and a higher `--write-rate`.
+fails the run, even if a later write happens to get the page copied.
+
+A run tries one order of turns, so an `ok` doesn't show that a plan of your own is safe. Try it with
+`--pause-at 0` and several seeds, and leave the other options alone. They can hide a flaw from every
+seed. For example, `read,clear+protect1+protect2,copy` only loses a write to a page that was clean
+at the `read`. So it passes if the run ends after round 1 (`--pages 16`), or if the writers have
+always dirtied all their pages by then (`--write-rate 4000`, or `--pages 1048576`).
 
 ## What's proved, and what's tested
 ### Proved, for a guest of any size

@@ -1,5 +1,6 @@
 // These tests run the real main on a simulated machine.
 import server/scenarios { CommandResult, run_command }
+import ./search
 
 fn with_tool(scene: fn()) { scenarios.run(main, autostart: false, scene) }
 
@@ -106,6 +107,25 @@ test "the report says why a write escaped" with scenarios {
   with_tool(() => {
     result = run_command("--plan {steps}")
     expect result.exit_code == 1 and result.stdout.contains(reason)
+  })
+}
+
+const usual_plans = search.every_order("harvest", ["protect1", "protect2", "copy"])
+  + search.every_order("read", ["clear", "protect1", "protect2", "copy"])
+
+expect usual_plans.size == 136
+
+test "the options that the README advises fail just the plans that can lose a write"
+    with scenarios {
+  steps = each(usual_plans)
+  with_tool(() => {
+    codes =
+      [1, 2, 3].map(seed => run_command("--plan {steps} --pause-at 0 --seed {seed}").exit_code)
+    expect if search.can_lose_a_write(plan.parse(steps)) {
+      codes.has(1)
+    } else {
+      codes == [0, 0, 0]
+    }
   })
 }
 
