@@ -126,3 +126,14 @@ test "a flawed design lets a write escape with some seed, and a safe one with no
 
   expect (clean_runs == 20) == design.is_safe
 }
+
+test "a run that's canceled fails, and gives no counts for the rounds that it cut short" {
+  expect tasks.cancel_when(
+    () => run(busy(1), standard, four_rounds),
+    () => {
+      while Guest.round < 2 and tasks.yield_now() {}
+    },
+  ) fails turns.Interrupted {}
+
+  expect Guest.round == 2 and Guest.is_running()
+}
