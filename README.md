@@ -103,6 +103,9 @@ writer first sees the guest running, in the same turn.
   runs of generated plans are compared with a plain version that has no tasks or bitmaps.
 - That a round takes each of its steps on every word, protects all that it has read, copies every
   waiting page and lets the writers run in between.
+- That each action in a plan of your own does just what the table above says, and that the advised
+  options catch a flawed plan. That's tried on every plan that takes each action once.
 - Counting the pages that remain, why a write escaped, and that a seed repeats its run.
-- Reading the options and a plan of your own, the report's other words, and the other exit codes.
+- Reading the options and a plan of your own, the report's numbers and other words, the other exit
+  codes, and the limit on memory.
 - The two examples above, which a test reads from this file.
