@@ -1,25 +1,7 @@
 # Notes
 
 ## Open questions about the spec
-- **What does each stage do on a write?** The spec asks for protection in both stages, but if a
-  write needed both permissions, then either one would do. Here stage 1 caches the permission that
-  stage 2 gave it, as a shadow table or a TLB does, so both matter.
-- **How does a run go wrong?** Under the spec's rules it can't. So the user may describe another
-  order of steps, and the spec's order is the default.
-- **Is a write between clearing and re-protection always an escape?** Not here. If its page is still
-  waiting, the copy carries it. So `harvest,protect2,protect1,copy` passes, though it isn't one step.
-- **How few is "few", and what if the guest never gets there?** The number is an option. So is a
-  limit on rounds, after which the guest is paused anyway and the report says so.
-- **Should scanning a clean word take as long as copying a page?** Here each is one turn, and the
-  writers run after both. So a guest of 32 MiB or more doesn't settle under the default options,
-  though its writers touch at most 256 pages. If a scan took less time, large guests would settle
-  as real ones do, but the writers would have fewer chances to hit a window between two steps.
-- **Should `ok` say anything about the plan?** Here it's only about one run, and some options hide a
-  flaw from every seed (README.md has examples). The command could also search every order of turns
-  on one page, as src/search.tests does, and warn of a plan that can lose a write.
-- **Should a plan describe the trap handler too?** Here it only describes the migration. So a
-  handler that marks a page and opens it in separate steps can't be tried. Nor can a `clear` of just
-  the bits that were read.
+None.
 
 ## Rules that must always hold
 1. Harvesting a word of the dirty bitmap returns exactly the bits that were set, and leaves the word
@@ -31,10 +13,18 @@
 5. In any order of steps, a run that breaks rule 3 or 4 is never called a success, and the write
    that it names really escaped.
 6. Nothing is written once the guest is paused.
+7. If `--search` calls a plan safe, no run of that plan lets a write escape, whatever its options
+   and seed.
+8. An order that `--search` prints really lets that write escape, under an ordinary run's rules, and
+   no shorter order lets any escape.
+9. A flawed plan never gets `ok` without the warning, and a safe one is never warned of.
 
 ## Other rules
 - Every page starts out dirty and writable, so round 1 sends them all. There's always a round 1.
 - A trap, its mark in the bitmap and the write itself are one step. So is the copy of one page.
+- Scanning a word is one turn, even if it's clean, and so is copying a page.
+- A write between clearing and re-protection doesn't escape if its page is still waiting, since the
+  copy carries it. So `harvest,protect2,protect1,copy` is safe, though it isn't one step.
 - A writer's virtual pages lead to random pages, so writers may share a page or have aliases of it.
 - Rounds and writes are numbered from 1. Pages, virtual pages and writers are numbered from 0.
 - "First escape" goes by when a write escaped, not by its number. If one `clear` wipes several
@@ -42,4 +32,14 @@
 - "Lost for good" names the latest write to a page that differs at the end. Of several such pages,
   it takes the one whose write came first.
 - A plan must begin with `harvest` or `read`, and have a `copy`. It may repeat an action.
-- A pause that the limit on rounds forces isn't a failure.
+- A pause that the limit on rounds forces isn't a failure, though the report mentions it.
+- In a replay, rounds never end, and a `copy` is a turn even if the page isn't waiting.
+- A replayed write belongs to the round of the latest step, or else to round 1.
+- A replay stops at the first escape, and its last line gives only the turns that were taken. If a
+  `clear` wiped the bit, it names the page's latest write.
+- Counts of writes have commas. Numbers of turns and rounds don't.
+- Of the shortest orders that let a write escape, `--search` prints the first alphabetically. It
+  takes a few seconds at most on a plan of 10,000 steps.
+- A search or a replay checks the other options as usual, but only `--plan` affects it.
+- An empty ORDER, one with any character but `s` and `w`, or `--turns` along with `--search` is a
+  wrong option, and the message names `--turns`.
