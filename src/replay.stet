@@ -1,0 +1,76 @@
+// Follows one page through an order of turns, written as in `sswssw`.
+import ./machine { Cause }
+import ./one_page { Page }
+import ./plan { Step }
+import ./tables { Route }
+
+// A turn takes the plan's next step, or writes the page.
+pub table Turn | letter: Str {
+  step         | "s"
+  write        | "w"
+}
+
+// Returns none if the text is empty, or has anything but the turns' letters.
+pub fn parse(text: Str) -> List<Turn>? {
+  if text.is_empty() { return none }
+
+  var order = List<Turn>()
+  for letter in text.bytes {
+    order.push(match letter {
+      's' => :step
+      'w' => :write
+      else => return none
+    })
+  }
+
+  order
+}
+
+// All that decides what the remaining turns will do.
+pub data State { page: Page = Page {}, next_step: Size = 0 }
+
+pub fn State.after(self, turn: Turn, steps: [Step]) -> State {
+  require @next_step < steps.size
+
+  if turn is :write { return State { ..self, page: @page.after_write() } }
+
+  page = @page.after_step(steps[@next_step])
+  if @next_step + 1 < steps.size {
+    State { page, next_step: @next_step + 1 }
+  } else {
+    State { page: page.in_new_round(), next_step: 0 }
+  }
+}
+
+// A turn that was taken, and the page after it. `step` is an index in the plan, or none for a
+// write.
+pub data Taken { round: Size, step: Size?, page: Page }
+
+// The write that escaped, by its turn. Turns are numbered from 1.
+pub data Escape { turn: Size, route: Route, cause: Cause }
+
+pub data Replay { taken: List<Taken>, escape: Escape? }
+
+// Takes the turns in order, and stops at the first escape.
+pub fn run(steps: [Step], order: [Turn]) -> Replay {
+  require not steps.is_empty()
+
+  var state = State {}, taken = List<Taken>(), rounds_begun: Size = 0
+  var latest_write: (Size, Route)? = none
+  for index, turn in order {
+    step: Size? = if turn is :step { state.next_step } else { none }
+    if step == 0 { rounds_begun += 1 }
+    if turn is :write { latest_write = (index + 1, state.page.route()) }
+
+    state = state.after(turn, steps)
+    taken.push(Taken { round: max(rounds_begun, 1), step, page: state.page })
+
+    if state.page.has_escape() {
+      (write_turn, route) = latest_write else panic("only a write can escape")
+      cause: Cause = if turn is :write { :not_trapped } else { :bit_wiped }
+      return Replay { taken, escape: Escape { turn: write_turn, route, cause } }
+    }
+  }
+
+  Replay { taken, escape: none }
+}
