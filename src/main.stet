@@ -1,10 +1,11 @@
-// The command: reads the options, runs one migration and prints its report.
+// The command: reads the options, runs one migration or replay, and prints its report.
 import cli
 import io
 import tasks
 import ./machine { Machine }
 import ./migration { Guest, Limits, RoundCount, Workload }
 import ./plan { Step }
+import ./replay { Turn }
 import ./report
 
 // A 52-bit address space, the largest that x86-64 or Arm has, holds 2^40 pages of 4 KiB.
@@ -21,9 +22,11 @@ data Options {
   pause_at: Size = 16,          // pause the guest once no more than N pages remain
   max_rounds: RoundCount = 30,  // pause it anyway after N rounds
   seed: Int = 1,                // chooses the page tables, the writes and the order of turns
+  // follow one page through ORDER, in which s takes the plan's next step and w writes the page
+  turns: Text? = none,
 }
 
-Options is cli.Cli { plan as "--plan STEPS" }
+Options is cli.Cli { plan as "--plan STEPS", turns as "--turns ORDER" }
 
 claim Options {}.plan == plan.standard
 
@@ -50,12 +53,24 @@ fn main() -> u8 {
     return cli.report(cli.invalid("harvester", "--plan {problem.message}"))
   }
 
+  var order: List<Turn>? = none
+  if options.turns is some(letters) {
+    order = replay.parse(letters)
+      else return cli.report(cli.invalid("harvester", "--turns must be one or more of s and w"))
+  }
+
   Options { pages, writers, working_set, write_rate, pause_at, max_rounds, seed, .. } = options
   workload = Workload { pages, writers, working_set, write_rate, seed }
   limits = Limits { pause_at, max_rounds }
 
   // The memory limit only applies inside an isolated call. Main itself could take all there is.
-  tasks.isolated(() => migrate_and_report(workload, steps, limits)) catch stop {
+  tasks.isolated(() => {
+    if order is some(turns) {
+      replay_and_report(steps, turns)
+    } else {
+      migrate_and_report(workload, steps, limits)
+    }
+  }) catch stop {
     if stop.reason is :memory {
       io.report(102, "harvester: the run doesn't fit in memory")
     } else {
@@ -95,9 +110,17 @@ fn migrate_and_report(workload: Workload, steps: [Step], limits: Limits) -> u8 {
     }
   }
 
-  io.write_stdout(report.describe(sent, limits, audit)) catch e {
-    return io.report(3, "harvester: the report was lost: {e}")
-  }
+  print_report(report.describe(sent, limits, audit), has_passed: audit.is_clean())
+}
 
-  if audit.is_clean() { 0 } else { 1 }
+fn replay_and_report(steps: [Step], order: [Turn]) -> u8 {
+  replayed = replay.run(steps, order)
+  print_report(report.describe_replay(steps, replayed), has_passed: replayed.escape is none)
+}
+
+// Returns the exit code.
+fn print_report(text: Str, has_passed: Bool) -> u8 {
+  io.write_stdout(text) catch e { return io.report(3, "harvester: the report was lost: {e}") }
+
+  if has_passed { 0 } else { 1 }
 }

@@ -11,6 +11,14 @@ pub type Action = harvest | read | clear | protect1 | protect2
 
 pub type Step = each_word(List<Action>) | copy_pages
 
+// A step as it's written in a plan, without spaces.
+pub fn Step.written(self) -> Text {
+  match self {
+    :each_word(actions) => actions.map(action => action.name).join("+")
+    :copy_pages => "copy"
+  }
+}
+
 // What the parser makes of the standard plan, and the actions that its harvest is proved for.
 pub const standard_steps = parse(standard)
 pub const standard_actions: [Action; 3] = [:harvest, :protect1, :protect2]

@@ -46,6 +46,10 @@ pub fn State.after(self, turn: Turn, steps: [Step]) -> State {
 // write.
 pub data Taken { round: Size, step: Size?, page: Page }
 
+pub fn Taken.turn(self) -> Turn {
+  if @step is none { :write } else { :step }
+}
+
 // The write that escaped, by its turn. Turns are numbered from 1.
 pub data Escape { turn: Size, route: Route, cause: Cause }
 

@@ -1,6 +1,10 @@
-// Puts a finished run into words.
-import ./machine { Audit, Escape, Write }
+// Puts a finished run or replay into words.
+import ./machine { Audit, Cause, Write }
 import ./migration { Limits, Sent }
+import ./one_page { Page }
+import ./plan { Step }
+import ./replay { Replay }
+import ./tables { Route }
 
 const kib_per_page = 4
 
@@ -27,7 +31,8 @@ fn describe_audit(audit: Audit) -> Text {
 
   var text = ""
   if audit.first_escape is some(escape) {
-    text.add("first escape: {describe_write(escape.write)}\n  {explain(escape)}\n")
+    text.add("first escape: {describe_write(escape.write)}\n")
+    text.add("  {explain(escape.cause, escape.write.route)}\n")
   }
 
   if audit.first_lost is some(write) { text.add("lost for good: {describe_write(write)}\n") }
@@ -44,8 +49,49 @@ fn describe_write(write: Write) -> Text {
   "write {write.number} to page {write.page} ({source}, round {write.round})"
 }
 
-fn explain(escape: Escape) -> Str {
-  match (escape.cause, escape.write.route) {
+pub fn describe_replay(steps: [Step], replayed: Replay) -> Text {
+  var text = ""
+  for index, taken in replayed.taken {
+    name = if taken.step is some(at) { steps[at].written() } else { "write" }
+    state = "{marks(taken.page)}, {permissions(taken.page)}"
+    text.add("turn {index + 1} (round {taken.round}): {name} -> {state}\n")
+  }
+
+  text + replay_verdict(replayed)
+}
+
+fn replay_verdict(replayed: Replay) -> Text {
+  escape = replayed.escape else {
+    writes = replayed.taken.count(taken => taken.step is none).with_noun("write", "writes")
+    return "ok: {writes}, none escaped\n"
+  }
+
+  order = replayed.taken.map(taken => taken.turn().letter).join("")
+  var text = "first escape: the write in turn {escape.turn}\n"
+  text.add("  {explain(escape.cause, escape.route)}\n")
+  text + "FAILED: --turns {order} lets a write escape\n"
+}
+
+fn marks(page: Page) -> Str {
+  match (page.is_dirty, page.is_waiting) {
+    (false, false) => "clean"
+    (true, false) => "dirty"
+    (false, true) => "waiting"
+    (true, true) => "dirty and waiting"
+  }
+}
+
+fn permissions(page: Page) -> Str {
+  match (page.is_open_in_stage_1, page.is_open_in_stage_2) {
+    (false, false) => "protected"
+    (true, false) => "writable in stage 1"
+    (false, true) => "writable in stage 2"
+    (true, true) => "writable in both stages"
+  }
+}
+
+fn explain(cause: Cause, route: Route) -> Str {
+  match (cause, route) {
     (:bit_wiped, _) => "its dirty bit was cleared while the page wasn't waiting to be copied"
     (:not_trapped, :cached) => "it didn't trap, since the clean page was writable in stage 1"
     (:not_trapped, :refilled) => "it didn't trap, since the clean page was writable in stage 2"

@@ -1,5 +1,5 @@
 import ./layout { Address }
-import ./tables { Route }
+import ./machine { Escape }
 
 const clean = Audit { write_count: 1, first_escape: none, stale_count: 0, first_lost: none }
 
@@ -42,11 +42,26 @@ test "a failure names the first escape, why it escaped, and the write that's los
 }
 
 test "a wiped bit is blamed, however its write got its permission" {
-  expect explain(Escape { write: sample_write(6, each(Route.all)), cause: :bit_wiped })
+  expect explain(:bit_wiped, each(Route.all))
     == "its dirty bit was cleared while the page wasn't waiting to be copied"
 }
 
 test "a destination that differs is a failure, even with no write to name" {
   expect describe_audit(Audit { ..clean, stale_count: 2 })
     == "FAILED: the destination differs from the guest in 2 pages\n"
+}
+
+test "a replay's count of writes has commas, but its turns and rounds don't" {
+  steps = plan.parse(plan.standard)
+  order = replay.parse("ssw".repeat(1000)) else []
+  expect describe_replay(steps, replay.run(steps, order)).lines().last_items(2) == [
+    "turn 3000 (round 1000): write -> dirty, writable in both stages",
+    "ok: 1,000 writes, none escaped",
+  ]
+}
+
+test "nor does the turn of the write that escaped" {
+  steps = plan.parse("harvest,copy")
+  order = replay.parse("s".repeat(1000) + "w") else []
+  expect describe_replay(steps, replay.run(steps, order)).contains("the write in turn 1001\n")
 }

@@ -30,6 +30,15 @@ expect_text err --pages
 
 expect_exit 0 "$PROGRAM" --help
 expect_text out usage
+expect_text out '--turns ORDER'
+
+expect_exit 2 "$PROGRAM" --turns ''
+expect_text err --turns
+
+# An order that's nearly as long as Linux lets an argument be.
+expect_exit 0 "$PROGRAM" --turns "$(yes ssw | head -n 43000 | tr -d '\n')"
+expect_text out 'turn 129000 (round 43000): write'
+expect_text out 'ok: 43,000 writes, none escaped'
 
 # A guest of 4 GiB. The run is long enough that the real scheduler's order would vary.
 expect_exit 0 "$PROGRAM" --pages 1048576 --writers 64 --working-set 16384 --pause-at 16384
@@ -46,7 +55,9 @@ expect_exit 102 env STET_MEMORY=200M "$PROGRAM" --pages 2097152
 
 # A report that can't be written mustn't look like either verdict.
 if [ -e /dev/full ]; then
-  code=0
-  "$PROGRAM" > /dev/full 2> err || code=$?
-  [ "$code" = 3 ] || { echo "a lost report: expected exit code 3, but got $code"; exit 1; }
+  for options in '' '--turns sw' '--plan harvest,copy --turns ssw'; do
+    code=0
+    "$PROGRAM" $options > /dev/full 2> err || code=$?
+    [ "$code" = 3 ] || { echo "a lost report ($options): expected 3, but got $code"; exit 1; }
+  done
 fi
