@@ -1,6 +1,6 @@
 // These tests run the real main on a simulated machine.
 import server/scenarios { CommandResult, run_command }
-import ./search
+import ./plain_search
 
 fn with_tool(scene: fn()) { scenarios.run(main, autostart: false, scene) }
 
@@ -110,8 +110,8 @@ test "the report says why a write escaped" with scenarios {
   })
 }
 
-const usual_plans = search.every_order("harvest", ["protect1", "protect2", "copy"])
-  + search.every_order("read", ["clear", "protect1", "protect2", "copy"])
+const usual_plans = plain_search.every_order("harvest", ["protect1", "protect2", "copy"])
+  + plain_search.every_order("read", ["clear", "protect1", "protect2", "copy"])
 
 expect usual_plans.size == 136
 
@@ -121,7 +121,7 @@ test "the options that the README advises fail just the plans that can lose a wr
   with_tool(() => {
     codes =
       [1, 2, 3].map(seed => run_command("--plan {steps} --pause-at 0 --seed {seed}").exit_code)
-    expect if search.can_lose_a_write(plan.parse(steps)) {
+    expect if plain_search.can_lose_a_write(plan.parse(steps)) {
       codes.has(1)
     } else {
       codes == [0, 0, 0]
