@@ -110,14 +110,9 @@ test "the report says why a write escaped" with scenarios {
   })
 }
 
-const usual_plans = plain_search.every_order("harvest", ["protect1", "protect2", "copy"])
-  + plain_search.every_order("read", ["clear", "protect1", "protect2", "copy"])
-
-expect usual_plans.size == 136
-
 test "the options that the README advises fail just the plans that can lose a write"
     with scenarios {
-  steps = each(usual_plans)
+  steps = each(plain_search.usual_plans)
   with_tool(() => {
     codes =
       [1, 2, 3].map(seed => run_command("--plan {steps} --pause-at 0 --seed {seed}").exit_code)

@@ -1,5 +1,5 @@
 // Decides whether a plan can lose a write, by trying every order of turns on one page that has two
-// addresses. It calls none of the machine's code. src/main.tests compares the command with it.
+// addresses. It calls none of the machine's code. The tests compare the command with it.
 import ./plan { Step }
 
 type Page {
@@ -64,7 +64,7 @@ expect not can_lose_a_write(plan.parse(plan.standard))
 expect can_lose_a_write(plan.parse("read,clear+protect1+protect2,copy"))
 
 // Every plan that begins with `start`, and then has each of the `rest` once.
-pub fn every_order(start: Str, rest: [Text]) -> List<Text> {
+fn every_order(start: Str, rest: [Text]) -> List<Text> {
   if rest.is_empty() { return [start] }
 
   var plans = List<Text>()
@@ -78,3 +78,8 @@ pub fn every_order(start: Str, rest: [Text]) -> List<Text> {
 
   plans
 }
+
+pub const usual_plans = every_order("harvest", ["protect1", "protect2", "copy"])
+  + every_order("read", ["clear", "protect1", "protect2", "copy"])
+
+expect usual_plans.size == 136
