@@ -1,4 +1,4 @@
-// The command: reads the options, runs one migration or replay, and prints its report.
+// The command: reads the options, runs one migration, replay or search, and prints its report.
 import cli
 import io
 import tasks
@@ -7,6 +7,7 @@ import ./migration { Guest, Limits, RoundCount, Workload }
 import ./plan { Step }
 import ./replay { Turn }
 import ./report
+import ./search
 
 // A 52-bit address space, the largest that x86-64 or Arm has, holds 2^40 pages of 4 KiB.
 type PageCount = Int where 1 <= it <= 1 << 40
@@ -24,7 +25,8 @@ data Options {
   seed: Int = 1,                // chooses the page tables, the writes and the order of turns
   // follow one page through ORDER, in which s takes the plan's next step and w writes the page
   turns: Text? = none,
-}
+  search: Bool = false,  // try every order of turns, and show the shortest that loses a write
+} where turns is none or not search, "--turns can't be used along with --search"
 
 Options is cli.Cli { plan as "--plan STEPS", turns as "--turns ORDER" }
 
@@ -65,7 +67,9 @@ fn main() -> u8 {
 
   // The memory limit only applies inside an isolated call. Main itself could take all there is.
   tasks.isolated(() => {
-    if order is some(turns) {
+    if options.search {
+      search_and_report(steps)
+    } else if order is some(turns) {
       replay_and_report(steps, turns)
     } else {
       migrate_and_report(workload, steps, limits)
@@ -116,6 +120,11 @@ fn migrate_and_report(workload: Workload, steps: [Step], limits: Limits) -> u8 {
 fn replay_and_report(steps: [Step], order: [Turn]) -> u8 {
   replayed = replay.run(steps, order)
   print_report(report.describe_replay(steps, replayed), has_passed: replayed.escape is none)
+}
+
+fn search_and_report(steps: [Step]) -> u8 {
+  order = search.shortest_escape(steps) else return print_report(report.safe_plan, has_passed: true)
+  replay_and_report(steps, order)
 }
 
 // Returns the exit code.

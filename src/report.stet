@@ -1,4 +1,4 @@
-// Puts a finished run or replay into words.
+// Puts a finished run, replay or search into words.
 import ./machine { Audit, Cause, Write }
 import ./migration { Limits, Sent }
 import ./one_page { Page }
@@ -7,6 +7,8 @@ import ./replay { Replay }
 import ./tables { Route }
 
 const kib_per_page = 4
+
+pub const safe_plan = "safe: no order of turns lets a write escape\n"
 
 pub fn describe(sent: Sent, limits: Limits, audit: Audit) -> Text {
   claim result.ends_with(describe_audit(audit))

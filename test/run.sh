@@ -31,6 +31,7 @@ expect_text err --pages
 expect_exit 0 "$PROGRAM" --help
 expect_text out usage
 expect_text out '--turns ORDER'
+expect_text out --search
 
 expect_exit 2 "$PROGRAM" --turns ''
 expect_text err --turns
@@ -39,6 +40,15 @@ expect_text err --turns
 expect_exit 0 "$PROGRAM" --turns "$(yes ssw | head -n 43000 | tr -d '\n')"
 expect_text out 'turn 129000 (round 43000): write'
 expect_text out 'ok: 43,000 writes, none escaped'
+
+# Plans of 10,000 steps. The first is safe, and the second only loses a write in round 2.
+steps=$(yes ,read,protect2,protect1,copy | head -n 2499 | tr -d '\n')
+expect_exit 0 timeout 10 "$PROGRAM" --search --plan "harvest,protect2,protect1,copy$steps"
+expect_text out 'safe: no order of turns lets a write escape'
+
+steps=$(yes ,copy | head -n 9998 | tr -d '\n')
+expect_exit 1 timeout 10 "$PROGRAM" --search --plan "read,clear+protect1+protect2$steps"
+expect_text out 'turn 10003 (round 2): clear+protect1+protect2 -> clean'
 
 # A guest of 4 GiB. The run is long enough that the real scheduler's order would vary.
 expect_exit 0 "$PROGRAM" --pages 1048576 --writers 64 --working-set 16384 --pause-at 16384
@@ -55,7 +65,7 @@ expect_exit 102 env STET_MEMORY=200M "$PROGRAM" --pages 2097152
 
 # A report that can't be written mustn't look like either verdict.
 if [ -e /dev/full ]; then
-  for options in '' '--turns sw' '--plan harvest,copy --turns ssw'; do
+  for options in '' '--turns sw' --search '--plan harvest,copy --search'; do
     code=0
     "$PROGRAM" $options > /dev/full 2> err || code=$?
     [ "$code" = 3 ] || { echo "a lost report ($options): expected 3, but got $code"; exit 1; }
