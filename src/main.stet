@@ -114,17 +114,27 @@ fn migrate_and_report(workload: Workload, steps: [Step], limits: Limits) -> u8 {
     }
   }
 
-  print_report(report.describe(sent, limits, audit), has_passed: audit.is_clean())
+  print_with_warning(steps, report.describe(sent, limits, audit), has_passed: audit.is_clean())
 }
 
 fn replay_and_report(steps: [Step], order: [Turn]) -> u8 {
   replayed = replay.run(steps, order)
-  print_report(report.describe_replay(steps, replayed), has_passed: replayed.escape is none)
+  print_with_warning(
+    steps,
+    report.describe_replay(steps, replayed),
+    has_passed: replayed.escape is none,
+  )
 }
 
 fn search_and_report(steps: [Step]) -> u8 {
   order = search.shortest_escape(steps) else return print_report(report.safe_plan, has_passed: true)
   replay_and_report(steps, order)
+}
+
+// Prints the report of one order of turns, and a warning if it only passed by luck.
+fn print_with_warning(steps: [Step], text: Str, has_passed: Bool) -> u8 {
+  is_lucky = has_passed and search.shortest_escape(steps) is not none
+  print_report(if is_lucky { text + report.warning } else { text }, has_passed)
 }
 
 // Returns the exit code.

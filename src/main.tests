@@ -293,3 +293,35 @@ test "a search that fails prints just what a replay of its order does" with scen
     }
   })
 }
+
+test "a run that passes by luck ends with a warning" with scenarios {
+  with_tool(() => {
+    expect run_command("--plan read,protect1+protect2+harvest,copy") == CommandResult {
+      stdout: """
+        round 1: 1,024 pages
+        round 2: 194 pages
+        round 3: 68 pages
+        round 4: 36 pages
+        final pause: 7 pages (28 KiB)
+        ok: 588 writes, none escaped, and the destination equals the guest
+        warning: this plan can lose a write, as --search shows
+
+        """,
+    }
+  })
+}
+
+test "a run or a replay is warned of just if it passes and its plan is flawed" with scenarios {
+  steps = each(plain_search.usual_plans)
+  is_flawed = plain_search.can_lose_a_write(plan.parse(steps))
+  with_tool(() => {
+    // The first two always pass. The others fail under some plans.
+    for options in ["--pages 1 --writers 0", "--turns w", "--pages 70", "--turns sssswswsw"] {
+      result = run_command("--plan {steps} {options}")
+      is_warned =
+        result.stdout.ends_with("\nwarning: this plan can lose a write, as --search shows\n")
+      expect is_warned == (is_flawed and result.exit_code == 0)
+      expect result.stdout.contains("\nok: ") == (result.exit_code == 0)
+    }
+  })
+}

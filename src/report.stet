@@ -9,6 +9,7 @@ import ./tables { Route }
 const kib_per_page = 4
 
 pub const safe_plan = "safe: no order of turns lets a write escape\n"
+pub const warning = "warning: this plan can lose a write, as --search shows\n"
 
 pub fn describe(sent: Sent, limits: Limits, audit: Audit) -> Text {
   claim result.ends_with(describe_audit(audit))
