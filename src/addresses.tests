@@ -1,0 +1,117 @@
+// Checks that a page with one address shows every flaw that a page with any number of them does.
+//
+// That isn't true order by order. A second address can trap while the first is writable, which puts
+// the page in states that one address never reaches. So this follows the set of all the states that
+// each kind of page can be in. There are only so many pairs of sets, so it covers every plan.
+import arrays
+import ./one_page { Page }
+import ./plan { Action }
+
+// The parts that plans are made of. Writers run between two steps, and not within one.
+type Part = action(Action) | end_of_step | copy_step | end_of_round
+
+// A set of states, with a bit for each.
+type States = u64
+
+fn page_numbered(number: Int) -> Page {
+  bits = arrays.map([0, 1, 2, 3, 4, 5], at => ((number >> at) & 1) == 1)
+  Page {
+    is_dirty: bits[0],
+    is_waiting: bits[1],
+    is_open_in_stage_1: bits[2],
+    is_open_in_stage_2: bits[3],
+    was_read: bits[4],
+    has_uncopied_write: bits[5],
+  }
+}
+
+const pages = List.filled_by(64, page_numbered)
+
+fn just(page: Page) -> States {
+  bits = [
+    page.is_dirty,
+    page.is_waiting,
+    page.is_open_in_stage_1,
+    page.is_open_in_stage_2,
+    page.was_read,
+    page.has_uncopied_write,
+  ]
+
+  var number = 0
+  for at, bit in bits {
+    if bit { number += 1 << at }
+  }
+
+  u64(1) << number
+}
+
+expect pages.map(just) == List.filled_by(64, number => u64(1) << number)
+
+fn after_each(states: States, change: fn(Page) -> Page) -> States {
+  var changed: States = 0
+  for number, page in pages {
+    if ((states >> number) & 1) == 1 { changed |= just(change(page)) }
+  }
+
+  changed
+}
+
+fn has_escape(states: States) -> Bool {
+  pages.any(page => page.has_escape() and (states & just(page)) != 0)
+}
+
+// Adds the states that any number of writes lead to. A page with many addresses counts as open in
+// stage 1 if any of them is, and the next write may still come through one that's protected.
+fn with_writes(states: States, has_spare_address: Bool) -> States {
+  var more = states | after_each(states, page => page.after_write())
+  if has_spare_address {
+    more |= after_each(states, page => Page { ..page, is_open_in_stage_1: false }.after_write())
+  }
+
+  if more == states { states } else { with_writes(more, has_spare_address) }
+}
+
+fn after_part(states: States, part: Part, has_spare_address: Bool) -> States {
+  if part is :action(action) {
+    return after_each(states, page => page.after_step(:each_word([action])))
+  }
+
+  changed = after_each(with_writes(states, has_spare_address), page => match part {
+    :copy_step => page.after_step(:copy_pages)
+    :end_of_round => page.in_new_round()
+    else => page
+  })
+
+  with_writes(changed, has_spare_address)
+}
+
+// Every address is writable until the plan's first `protect1`, which can only come in round 1,
+// since all rounds are alike. From then on, there may be a protected one to spare.
+data Pair { one: States, many: States, has_spare_address: Bool = false, is_round_1: Bool = true }
+
+test "many addresses only let a write escape under a plan that lets one address do so" {
+  parts = Action.all.map(action => Part.action(action)) + [:end_of_step, :copy_step, :end_of_round]
+
+  // A plan has to begin with `read` or `harvest`, which is a `read` and then a `clear`.
+  first = just(Page {}.after_step(:each_word([:read])))
+  start = Pair { one: first, many: first }
+  var to_visit: List<Pair> = [start], visited = Set.of([start])
+  while to_visit.pop() is some(pair) {
+    if has_escape(pair.one) { continue }
+    expect not has_escape(pair.many)
+
+    for part in parts {
+      has_spare_address = pair.has_spare_address or (pair.is_round_1 and part == :action(:protect1))
+      next = Pair {
+        one: after_part(pair.one, part, has_spare_address: false),
+        many: after_part(pair.many, part, has_spare_address),
+        has_spare_address,
+        is_round_1: pair.is_round_1 and part is not :end_of_round,
+      }
+
+      if visited.add(next) { to_visit.push(next) }
+    }
+  }
+
+  expect visited.any(pair => pair.one != pair.many)
+}
