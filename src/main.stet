@@ -38,16 +38,40 @@ fn main() -> u8 {
     any cli.read<Options>(_) returned options {
       Options { pages, writers, working_set, write_rate, pause_at, max_rounds, seed, .. } = options
       plan.parse(options.plan) returned steps
+        and not options.search
+        and options.turns is none
         and workload == Workload { pages, writers, working_set, write_rate, seed }
         and limits == Limits { pause_at, max_rounds }
+    }
+  }
+
+  // So is a search or a replay.
+  claim before search_and_report(steps) {
+    any cli.read<Options>(_) returned options {
+      options.search and plan.parse(options.plan) returned steps
+    }
+  }
+
+  claim before replay_and_report(steps, order) {
+    any cli.read<Options>(_) returned options {
+      is_given =
+        options.turns is some(letters) and replay.parse(letters) is some(turns) and turns == order
+      plan.parse(options.plan) returned steps and (options.search or is_given)
     }
   }
 
   claim migrate_and_report.calls.size <= 1
   claim never uses Guest except [migrate_and_report]
 
-  // Only --help or a run that passed gives 0. Such a run does, unless it's stopped as it ends.
-  claim if result == 0 { cli.report returned 0 or migrate_and_report returned 0 }
+  // Only --help or a run, replay or search that passed gives 0. Such a run does, unless it's
+  // stopped as it ends.
+  claim if result == 0 {
+    cli.report returned 0
+      or migrate_and_report returned 0
+      or replay_and_report returned 0
+      or search_and_report returned 0
+  }
+
   claim if migrate_and_report returned 0 { result is 0 | 101 | 102 }
 
   options = cli.read<Options>("harvester") catch e { return cli.report(e) }
@@ -101,7 +125,9 @@ fn migrate_and_report(workload: Workload, steps: [Step], limits: Limits) -> u8 {
   }
 
   claim before io.write_stdout(text) {
-    any report.describe(_) returned described { text == described.bytes }
+    any report.describe(_, _, audit) returned described {
+      text == with_warning(described, steps, audit.is_clean())
+    }
   }
 
   // It returns 0 just if that audit was clean and the report was written.
@@ -118,6 +144,13 @@ fn migrate_and_report(workload: Workload, steps: [Step], limits: Limits) -> u8 {
 }
 
 fn replay_and_report(steps: [Step], order: [Turn]) -> u8 {
+  claim before io.write_stdout(text) {
+    replayed = replay.run(steps, order)
+    text == with_warning(report.describe_replay(steps, replayed), steps, replayed.escape is none)
+  }
+
+  claim (result == 0) == (io.write_stdout returned _ and replay.run(steps, order).escape is none)
+
   replayed = replay.run(steps, order)
   print_with_warning(
     steps,
@@ -127,8 +160,26 @@ fn replay_and_report(steps: [Step], order: [Turn]) -> u8 {
 }
 
 fn search_and_report(steps: [Step]) -> u8 {
+  claim before io.write_stdout(text) {
+    if search.shortest_escape(steps) is some(found) {
+      replayed = replay.run(steps, found)
+      replayed.escape is not none
+        and replayed.taken.size == found.size
+        and text == report.describe_replay(steps, replayed).bytes
+    } else {
+      text == report.safe_plan.bytes
+    }
+  }
+
+  claim (result == 0) == (io.write_stdout returned _ and not search.can_lose_a_write(steps))
+
   order = search.shortest_escape(steps) else return print_report(report.safe_plan, has_passed: true)
   replay_and_report(steps, order)
+}
+
+// A report ends with the warning just if it says `ok` and a search would fail its plan.
+spec fn with_warning(text: [u8], steps: [Step], says_ok: Bool) -> [u8] {
+  if says_ok and search.can_lose_a_write(steps) { text + report.warning.bytes } else { text }
 }
 
 // Prints the report of one order of turns, and a warning if it only passed by luck.

@@ -31,6 +31,8 @@ pub data State { page: Page = Page {}, next_step: Size = 0 }
 
 pub fn State.after(self, turn: Turn, steps: [Step]) -> State {
   require @next_step < steps.size
+  claim never panics
+  claim result.next_step < steps.size
 
   if turn is :write { return State { ..self, page: @page.after_write() } }
 
@@ -40,6 +42,18 @@ pub fn State.after(self, turn: Turn, steps: [Step]) -> State {
   } else {
     State { page: page.in_new_round(), next_step: 0 }
   }
+}
+
+pub spec fn state_after(steps: [Step], order: [Turn]) -> State {
+  claim steps.size == 0 or result.next_step < steps.size
+
+  if steps.size == 0 or order.size == 0 { return State {} }
+  state_after(steps, order[..order.size - 1]).after(order[order.size - 1], steps)
+}
+
+// Whether an order ends with a write that nothing is going to copy.
+pub spec fn ends_in_escape(steps: [Step], order: [Turn]) -> Bool {
+  state_after(steps, order).page.has_escape()
 }
 
 // A turn that was taken, and the page after it. `step` is an index in the plan, or none for a
@@ -59,9 +73,39 @@ pub data Replay { taken: List<Taken>, escape: Escape? }
 pub fn run(steps: [Step], order: [Turn]) -> Replay {
   require not steps.is_empty()
 
+  // It takes the turns that it's given, and shows the page as each leaves it.
+  claim result.taken.size <= order.size
+  claim every index, taken in result.taken {
+    taken.turn() == order[index] and taken.page == state_after(steps, order[..index + 1]).page
+  }
+
+  // It stops at the first escape, and nowhere else.
+  claim every count in 0..result.taken.size { not ends_in_escape(steps, order[..count]) }
+  claim (result.escape is not none) == ends_in_escape(steps, order[..result.taken.size])
+  claim if result.escape is none { result.taken.size == order.size }
+
+  // It names the latest write.
+  claim if result.escape is some(escape) {
+    1 <= escape.turn <= result.taken.size
+      and order[escape.turn - 1] is :write
+      and every index in escape.turn..result.taken.size { order[index] is :step }
+  }
+
   var state = State {}, taken = List<Taken>(), rounds_begun: Size = 0
   var latest_write: (Size, Route)? = none
   for index, turn in order {
+    invariant taken.size == index and state == state_after(steps, order[..index])
+    invariant every count in 0..=index { not ends_in_escape(steps, order[..count]) }
+    invariant every at, done in taken {
+      done.turn() == order[at] and done.page == state_after(steps, order[..at + 1]).page
+    }
+
+    invariant if latest_write is some((write_turn, _)) {
+      1 <= write_turn <= index
+        and order[write_turn - 1] is :write
+        and every at in write_turn..index { order[at] is :step }
+    }
+
     step: Size? = if turn is :step { state.next_step } else { none }
     if step == 0 { rounds_begun += 1 }
     if turn is :write { latest_write = (index + 1, state.page.route()) }

@@ -53,6 +53,8 @@ fn describe_write(write: Write) -> Text {
 }
 
 pub fn describe_replay(steps: [Step], replayed: Replay) -> Text {
+  claim result.ends_with(replay_verdict(replayed))
+
   var text = ""
   for index, taken in replayed.taken {
     name = if taken.step is some(at) { steps[at].written() } else { "write" }
@@ -64,6 +66,8 @@ pub fn describe_replay(steps: [Step], replayed: Replay) -> Text {
 }
 
 fn replay_verdict(replayed: Replay) -> Text {
+  claim result.starts_with("ok") == (replayed.escape is none)
+
   escape = replayed.escape else {
     writes = replayed.taken.count(taken => taken.step is none).with_noun("write", "writes")
     return "ok: {writes}, none escaped\n"
