@@ -114,7 +114,7 @@ spec fn Machine.has_arrived(self) -> Bool {
 }
 
 // Whether the guest holds this write, the destination doesn't, and nothing is going to copy it.
-spec fn Machine.has_escaped(self, write: Write) -> Bool {
+pub spec fn Machine.has_escaped(self, write: Write) -> Bool {
   write.page < @page_count()
     and @contents(write.page) == :written(write)
     and @is_stale(write.page)

@@ -1,5 +1,7 @@
 // The machine's rules, as they apply to one page that has one address. A page has few enough states
 // for a search to visit them all.
+part same_rules
+
 import ./plan { Action, Step }
 import ./tables { Route }
 
