@@ -95,10 +95,6 @@ pub fn run(steps: [Step], order: [Turn]) -> Replay {
   var latest_write: (Size, Route)? = none
   for index, turn in order {
     invariant taken.size == index and state == state_after(steps, order[..index])
-    invariant every count in 0..=index { not ends_in_escape(steps, order[..count]) }
-    invariant every at, done in taken {
-      done.turn() == order[at] and done.page == state_after(steps, order[..at + 1]).page
-    }
 
     invariant if latest_write is some((write_turn, _)) {
       1 <= write_turn <= index

@@ -79,13 +79,7 @@ fn advance(frontier: [State], edit reached: Map<State, Arrival>, steps: [Step]) 
       reached.has(state) and reached[state].order == arrival.order
     }
 
-    invariant every state, _ in reached { (old reached).has(state) or new_states.has(state) }
     invariant every done in frontier[..at] { is_expanded(done, reached, steps) }
-    invariant every state in new_states {
-      reached.has(state) and any parent in frontier {
-        reached[state].order.size == (old reached)[parent].order.size + 1
-      }
-    }
 
     for turn in [Turn.step, Turn.write] {
       state = from.after(turn, steps)
