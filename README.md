@@ -3,7 +3,8 @@
 A command that simulates pre-copy live migration, to show whether a way of tracking dirty pages can
 lose a write. Writer tasks change a guest's memory through two stages of page tables, while a
 migration task harvests the dirty bitmap, re-protects the pages and copies them, in rounds. When few
-remain, it pauses the guest for a last copy.
+remain, it pauses the guest for a last copy. It can also search every order of turns, to say whether
+a design is safe and show the race if it isn't.
 
 ## Running it
 Build it with `stet build -o tmp/harvester`.
@@ -18,6 +19,10 @@ Build it with `stet build -o tmp/harvester`.
 
 `--help` lists the options for the guest's size, its writers and when to pause. The same options and
 `--seed` always give the same run. A guest of 4 GiB (`--pages 1048576`) takes about a second.
+
+A large guest needs a higher `--pause-at` to settle, since scanning a word of the bitmap takes as
+long as copying a page, and the writers run meanwhile. With the other options left alone, one of 32
+MiB (`--pages 8192`) or more is paused by the limit on rounds, but settles with `--pause-at 256`.
 
 It exits with 0 if no write escaped, 1 if one did, 2 for a wrong option, 3 if the report couldn't
 be written, and 102 if the run doesn't fit in memory. It takes about 150 bytes for each page. The
@@ -56,11 +61,49 @@ refilled from stage 2:
 A write *escapes* when the destination lacks it and its page is neither dirty nor waiting. That
 fails the run, even if a later write happens to get the page copied.
 
-A run tries one order of turns, so an `ok` doesn't show that a plan of your own is safe. Try it with
-`--pause-at 0` and several seeds, and leave the other options alone. They can hide a flaw from every
-seed. For example, `read,clear+protect1+protect2,copy` only loses a write to a page that was clean
-at the `read`. So it passes if the run ends after round 1 (`--pages 16`), or if the writers have
-always dirtied all their pages by then (`--write-rate 4000`, or `--pages 1048576`).
+## Deciding whether a plan is safe
+A run tries one order of turns, and some options hide a flaw from every seed. So use `--search` in
+place of trying seeds. It follows one page through every order of turns, of any length.
+
+    $ tmp/harvester --search
+    safe: no order of turns lets a write escape
+
+If a write can escape, it shows the shortest order that lets one, and exits with 1:
+
+    $ tmp/harvester --plan harvest,protect1,protect2,copy --search
+    turn 1 (round 1): harvest -> waiting, writable in both stages
+    turn 2 (round 1): protect1 -> waiting, writable in stage 2
+    turn 3 (round 1): write -> waiting, writable in both stages
+    turn 4 (round 1): protect2 -> waiting, writable in stage 1
+    turn 5 (round 1): copy -> clean, writable in stage 1
+    turn 6 (round 1): write -> clean, writable in stage 1
+    first escape: the write in turn 6
+      it didn't trap, since the clean page was writable in stage 1
+    FAILED: --turns sswssw lets a write escape
+
+`--turns ORDER` replays an order of your own, and stops at the first escape. Each `s` takes the
+plan's next step, and each `w` writes the page. After the last step comes the next round, without
+end, since other pages may keep the rounds going. Only `--plan` affects a search or a replay.
+
+If a run or a replay passes though its plan is flawed, it still exits with 0, but warns you:
+
+    $ tmp/harvester --plan harvest,protect1,protect2,copy --turns ssw
+    turn 1 (round 1): harvest -> waiting, writable in both stages
+    turn 2 (round 1): protect1 -> waiting, writable in stage 2
+    turn 3 (round 1): write -> waiting, writable in both stages
+    ok: 1 write, none escaped
+    warning: this plan can lose a write, as --search shows
+
+### Why one page stands for a whole guest
+Pages don't affect each other. What a step, a write or a copy does to a page depends only on that
+page's own bits, and every page gets each step once in each round. The rest of the guest, the
+options and the seed only decide when the page is written and how many rounds there are, and the
+search tries all of those.
+
+One address is enough too. A second one can trap while the first is still writable, so a run may
+lose a write by a different race from the one that the search shows. But that only happens under a
+plan that one address can break as well. A test checks this for every plan, of any length
+(src/addresses.tests).
 
 ## What's proved, and what's tested
 ### Proved, for a guest of any size
@@ -84,12 +127,26 @@ Under any plan:
 - A round's count is the number of copies that it made. Rounds go on while the count of remaining
   pages is above `--pause-at`, up to `--max-rounds`.
 
+### Proved of searches and replays, for any plan
+- `--search` says `safe` just if no order of turns lets a write escape from its one page. Otherwise
+  the order that it replays ends in an escape, and no shorter order lets any write escape.
+- A replay takes the turns that it's given, and stops at the first escape and nowhere else. It picks
+  the latest write as the one that escaped, and its verdict is `ok` just if there was none.
+- Each action, write and copy does to each page of any guest what it does in a replay, and leaves
+  the other pages alone. For a write, the stage 1 entry that counts is that of its own address
+  (src/same_rules.stet).
+- The warning follows the report of a run or a replay just if that passed, and some order of turns
+  on one page lets a write escape.
+
 ### Where the proofs stop
 - The prover doesn't follow a value that tasks share. So it proves each step, and that the tasks
   take no others, but not the conclusion that a whole run is safe in any order of turns. That rests
   on Stet letting no task run during a call of the machine, or during an `atomic` block.
 - For the same reason, the block is proved as it runs on a machine that no task shares
   (src/one_step.stet).
+- So it isn't proved that a whole run of a `safe` plan loses nothing. That also rests on two things
+  that are only tested: that a replay goes through a plan's steps and rounds as a run does, and that
+  one address stands for many.
 - No proof rules out a panic, a hang or running out of memory.
 - The claims take "dirty" and "waiting" from the same functions that the code uses to read a bitmap.
   Those are tested against a plain set.
@@ -103,9 +160,11 @@ writer first sees the guest running, in the same turn.
   runs of generated plans are compared with a plain version that has no tasks or bitmaps.
 - That a round takes each of its steps on every word, protects all that it has read, copies every
   waiting page and lets the writers run in between.
-- That each action in a plan of your own does just what the table above says, and that the advised
-  options catch a flawed plan. That's tried on every plan that takes each action once.
+- That each action in a plan of your own does just what the table above says, and that runs fail
+  under just the plans that a search does. That's tried on every plan that takes each action once.
+- That a search takes the first of the shortest orders alphabetically, and how long it takes.
+- A replay's rounds, the names of its steps and its reason for an escape.
 - Counting the pages that remain, why a write escaped, and that a seed repeats its run.
-- Reading the options and a plan of your own, the report's numbers and other words, the other exit
-  codes, and the limit on memory.
-- The two examples above, which a test reads from this file.
+- Reading the options, a plan of your own and an order, the report's numbers and other words, the
+  other exit codes, and the limit on memory.
+- The examples above, which a test reads from this file.

@@ -18,10 +18,10 @@ fn readme_examples() -> List<(Text, Text)> {
   examples
 }
 
-expect readme_examples().size == 2
+expect readme_examples().size == 5
 
 test "the README's examples print just what it shows" with scenarios {
-  (index, exit_code) = each((0, 0), (1, 1))
+  (index, exit_code) = each((0, 0), (1, 1), (2, 0), (3, 1), (4, 0))
   (options, stdout) = readme_examples()[index]
   with_tool(() => {
     expect run_command(options) == CommandResult { exit_code, stdout }
@@ -110,8 +110,7 @@ test "the report says why a write escaped" with scenarios {
   })
 }
 
-test "the options that the README advises fail just the plans that can lose a write"
-    with scenarios {
+test "runs with three seeds fail just the plans that can lose a write" with scenarios {
   steps = each(plain_search.usual_plans)
   with_tool(() => {
     codes =
