@@ -3,7 +3,6 @@
 // That isn't true order by order. A second address can trap while the first is writable, which puts
 // the page in states that one address never reaches. So this follows the set of all the states that
 // each kind of page can be in. There are only so many pairs of sets, so it covers every plan.
-import arrays
 import ./one_page { Page }
 import ./plan { Action }
 
@@ -14,7 +13,7 @@ type Part = action(Action) | end_of_step | copy_step | end_of_round
 type States = u64
 
 fn page_numbered(number: Int) -> Page {
-  bits = arrays.map([0, 1, 2, 3, 4, 5], at => ((number >> at) & 1) == 1)
+  bits = List.filled_by(6, at => ((number >> at) & 1) == 1)
   Page {
     is_dirty: bits[0],
     is_waiting: bits[1],
