@@ -132,9 +132,9 @@ Under any plan:
   the order that it replays ends in an escape, and no shorter order lets any write escape.
 - A replay takes the turns that it's given, and stops at the first escape and nowhere else. It picks
   the latest write as the one that escaped, and its verdict is `ok` just if there was none.
-- Each action, write and copy does to each page of any guest what it does in a replay, and leaves
-  the other pages alone. For a write, the stage 1 entry that counts is that of its own address
-  (src/same_rules.stet).
+- In a guest of any size, an action on a page's word, a write to the page or a copy of it does just
+  what it does in a replay. One that's aimed elsewhere leaves the page alone. For a write, the stage
+  1 entry that counts is that of its own address (src/same_rules.stet).
 - The warning follows the report of a run or a replay just if that passed, and some order of turns
   on one page lets a write escape.
 
