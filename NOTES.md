@@ -18,9 +18,16 @@ None.
 8. An order that `--search` prints really lets that write escape, under an ordinary run's rules, and
    no shorter order lets any escape.
 9. A flawed plan never gets `ok` without the warning, and a safe one is never warned of.
+10. With no writers, a run sends the pages that the destination lacks, and no others.
 
 ## Other rules
-- Every page starts out dirty and writable, so round 1 sends them all. There's always a round 1.
+- With `--preloaded N`, the destination begins with pages 0 to N-1. They start out clean, and
+  protected in both stages, or their first write would break rule 3. N is at most `--pages`.
+- Every other page starts out dirty and writable, so round 1 sends it. There's always a round 1.
+- Round 1 also sends a preloaded page that's written before the round reads its bit.
+- If N is above 0, a run's report begins with the pages that were preloaded, even if it fails.
+- Rule 10 is about what the destination lacks at the start. A plan such as `read,copy`, which leaves
+  the bits set, sends those pages again in each round.
 - A trap, its mark in the bitmap and the write itself are one step. So is the copy of one page.
 - Scanning a word is one turn, even if it's clean, and so is copying a page.
 - A write between clearing and re-protection doesn't escape if its page is still waiting, since the
@@ -40,6 +47,7 @@ None.
 - Counts of writes have commas. Numbers of turns and rounds don't.
 - Of the shortest orders that let a write escape, `--search` prints the first alphabetically. It
   takes a few seconds at most on a plan of 10,000 steps.
-- A search or a replay checks the other options as usual, but only `--plan` affects it.
+- A search or a replay checks the other options as usual, but only `--plan` affects it. Its page
+  is never a preloaded one, so rule 8's orders all begin with a dirty page.
 - An empty ORDER, one with any character but `s` and `w`, or `--turns` along with `--search` is a
   wrong option, and the message names `--turns`.
