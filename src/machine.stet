@@ -121,18 +121,31 @@ pub spec fn Machine.has_escaped(self, write: Write) -> Bool {
     and not @is_marked(write.page)
 }
 
-// Every page starts out dirty, so that the first round sends them all.
-pub fn Machine.new(take layout: Layout) -> Machine {
+// The destination begins with the first `preloaded` pages. The rest start out dirty, so that the
+// first round sends them.
+pub fn Machine.new(take layout: Layout, preloaded: Size = 0) -> Machine {
+  require preloaded <= layout.page_count()
   claim result.is_safe()
+  claim every page in 0..result.page_count() {
+    result.is_stale(page) == (page >= preloaded) and result.is_marked(page) == (page >= preloaded)
+  }
 
   page_count = layout.page_count()
   var dirty = Bitmap.empty(page_count)
-  for page in 0..page_count { dirty.add(page) }
+  for page in preloaded..page_count { dirty.add(page) }
+
+  // No round protects a page until it's dirty, so a clean one has to start out protected.
+  var tables = Tables.new(layout), destination = List.filled(page_count, Contents.absent)
+  for page in 0..preloaded {
+    destination[page] = :original
+    tables.protect_stage_1(page)
+    tables.protect_stage_2(page)
+  }
 
   Machine {
-    tables: Tables.new(layout),
+    tables,
     memory: List.filled(page_count, Contents.original),
-    destination: List.filled(page_count, Contents.absent),
+    destination,
     dirty,
     waiting: Bitmap.empty(page_count),
   }

@@ -16,9 +16,9 @@ fn Machine.stale_pages(self) -> List<Size> {
 }
 
 // A guest of 66 pages, so that the bitmap's second word is only partly used.
-fn fresh() -> Machine {
+fn fresh(preloaded: Size = 0) -> Machine {
   var rng = random.new(1)
-  Machine.new(Layout.new(66, [[3, 64, 5]], edit rng))
+  Machine.new(Layout.new(66, [[3, 64, 5]], edit rng), preloaded)
 }
 
 fn after_first_round() -> Machine {
@@ -35,6 +35,28 @@ test "every page starts out dirty" {
   expect machine.stale_pages().size == 66 and machine.marked_count() == 66
   expect machine.finish() == 66
   expect machine.stale_pages().is_empty()
+}
+
+test "preloaded pages start out clean, and the destination has them" {
+  (preloaded, words) =
+    each((4, [u64.max_value() - 15, 3]), (64, [0, 3]), (65, [0, 2]), (66, [0, 0]))
+
+  var machine = fresh(preloaded)
+  expect machine.dirty.words == words
+  expect machine.stale_pages() == List.filled_by(66 - preloaded, at => Size(preloaded + at))
+  expect machine.finish() == 66 - preloaded
+  expect machine.audit().is_clean()
+}
+
+test "the first write to a preloaded page traps, and one to the next page doesn't" {
+  var machine = fresh(preloaded: 5)
+  machine.write(to_page_3)
+  machine.write(to_page_5)
+  expect machine.contents(3) is :written(write) and write.route == :trapped
+  expect machine.contents(5) is :written(write) and write.route == :cached
+
+  expect machine.finish() == 62
+  expect machine.audit().is_clean()
 }
 
 test "the final copy sends just the pages that were written since their last copy" {

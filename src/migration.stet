@@ -21,7 +21,14 @@ pub shared port Guest = Machine {
   audit,
 }
 
-pub data Workload { pages: Size, writers: Size, working_set: Size, write_rate: Size, seed: Int }
+pub data Workload {
+  pages: Size,
+  preloaded: Size = 0,  // How many of the first pages the destination begins with
+  writers: Size,
+  working_set: Size,
+  write_rate: Size,
+  seed: Int,
+}
 
 pub type RoundCount = Int where 1 <= it
 
@@ -40,7 +47,7 @@ pub fn Workload.machine(self) -> Machine {
   claim result.is_safe()
 
   var rng = random.stream(@seed, layout_stream)
-  Machine.new(Layout.random(@pages, @writers, @working_set, edit rng))
+  Machine.new(Layout.random(@pages, @writers, @working_set, edit rng), @preloaded)
 }
 
 // Migrates the guest while its writers run.

@@ -49,6 +49,35 @@ test "in any order of turns, no write goes unmarked and the destination ends up 
   }
 }
 
+test "nor does a write to a preloaded page go unmarked, in any order of turns" (seed: Int) {
+  (pages, preloaded) = each((5, 3), (66, 65), (66, 66))
+  workload = Workload { ..busy(seed), pages, preloaded }
+  with Guest = workload.machine() {
+    _ = always(
+      () => no_write_is_unmarked() and clean_pages_are_protected(),
+      () => simulate(() => run(workload, standard, four_rounds)),
+    )
+
+    for page in 0..pages { expect is_up_to_date(page) }
+    expect Guest.audit().is_clean()
+  }
+}
+
+test "with no writers, a run sends the pages that the destination lacks, and no others" {
+  steps = plan.parse(each(Design.all).steps)
+  preloaded = each(0, 1, 63, 64, 65, 66)
+  workload = Workload { ..busy(1), preloaded, writers: 0 }
+  lacking = List.filled_by(66 - preloaded, at => Size(preloaded + at))
+  with Guest = workload.machine() {
+    sent = run(workload, steps, four_rounds)
+    expect sent.rounds[0] == lacking.size and Guest.audit().is_clean()
+
+    // A plan that never clears a bit sends them again, in each round and in the pause.
+    expect Guest.copy_page.calls.map(call => call.args.page) == lacking.repeat(sent.rounds.size)
+    expect sent.final_pause == if steps == plan.parse("read,copy") { lacking.size } else { 0 }
+  }
+}
+
 test "however the tasks are scheduled, a seed gives the same run" {
   (sent, memory) = with Guest = busy(1).machine() {
     (run(busy(1), standard, four_rounds), Guest.memory)

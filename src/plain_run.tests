@@ -43,9 +43,15 @@ fn PlainRun.new(workload: Workload) -> PlainRun {
     }
   }
 
+  var pages = List.filled(workload.pages, Page {})
+  for at in 0..workload.preloaded {
+    protected_at = page_at.filter((_, target) => target == at).keys()
+    pages[at] = Page { is_dirty: false, protected_at, is_protected: true }
+  }
+
   PlainRun {
     workload,
-    pages: List.filled(workload.pages, Page {}),
+    pages,
     page_at,
     turn_rng: random.stream(workload.seed, 1),
     writer_rngs: List.filled_by(
@@ -165,17 +171,30 @@ table GuestSize | pages: Size {
   three_words   | 130
 }
 
+type Preloaded = nothing | half | all_but_one | everything
+
+fn Preloaded.of(self, pages: Size) -> Size {
+  match self {
+    :nothing => 0
+    :half => pages / 2
+    :all_but_one => pages - 1
+    :everything => pages
+  }
+}
+
 test "a run of any plan agrees with the plain version" (
   begins_with_read: Bool,
   before_copy: Steps,
   after_copy: Steps,
   size: GuestSize,
+  preloaded: Preloaded,
   knobs: [Few; 5],
   seed: Int,
 ) {
   [writers, more_addresses, rate, pause_at, more_rounds] = knobs
   workload = Workload {
     pages: size.pages,
+    preloaded: preloaded.of(size.pages),
     writers,
     working_set: 1 + 3 * more_addresses,
     write_rate: 60 * rate,
@@ -203,7 +222,8 @@ const lasting_plans: List<Text> = [
 
 test "a run of a plan that's safe, or nearly so, agrees with the plain version" (seed: Int) {
   steps = plan.parse(each(lasting_plans))
-  workload = Workload { pages: 70, writers: 2, working_set: 6, write_rate: 70, seed }
+  preloaded = each(0, 40, 70)
+  workload = Workload { pages: 70, preloaded, writers: 2, working_set: 6, write_rate: 70, seed }
   limits = Limits { pause_at: 1, max_rounds: 5 }
 
   expect real_run(workload, steps, limits) == plain_run(workload, steps, limits)
