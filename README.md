@@ -28,6 +28,22 @@ It exits with 0 if no write escaped, 1 if one did, 2 for a wrong option, 3 if th
 be written, and 102 if the run doesn't fit in memory. It takes about 150 bytes for each page. The
 limit is the container's or the whole machine's, unless you set one, as in `STET_MEMORY=2G`.
 
+### Pages that the destination already has
+If both hosts hold the guest's image, `--preloaded N` says that the destination begins with pages 0
+to N-1. N is 0 by default, and may be as large as `--pages`.
+
+    $ tmp/harvester --preloaded 768
+    preloaded: 768 pages (3,072 KiB)
+    round 1: 261 pages
+    round 2: 101 pages
+    round 3: 36 pages
+    final pause: 16 pages (64 KiB)
+    ok: 193 writes, none escaped, and the destination equals the guest
+
+Those pages start out clean and protected in both stages, whatever the plan, so one is only sent if
+the guest writes it. Here round 1 sends the other 256, and 5 that were written before it read their
+bits.
+
 ## Trying your own design
 `--plan` gives the steps of a round. Commas separate steps, and actions joined by `+` happen as one.
 A step goes through the bitmap a word at a time, and writers may run after each word.

@@ -17,6 +17,7 @@ data Options {
   // each round's steps, from harvest, read, clear, protect1, protect2 and copy
   plan: Text = plan.standard,
   pages: PageCount = 1024,      // pages of guest memory
+  preloaded: Size = 0,          // the destination begins with the first N pages
   writers: Size = 4,            // writer tasks in the guest
   working_set: PageCount = 64,  // virtual pages that each writer uses
   write_rate: Size = 40,        // the guest's writes for every 100 turns of the migration
@@ -26,7 +27,9 @@ data Options {
   // follow one page through ORDER, in which s takes the plan's next step and w writes the page
   turns: Text? = none,
   search: Bool = false,  // try every order of turns, and show the shortest that loses a write
-} where turns is none or not search, "--turns can't be used along with --search"
+}
+  where turns is none or not search, "--turns can't be used along with --search",
+    preloaded <= pages, "--preloaded can't be more than --pages"
 
 Options is cli.Cli { plan as "--plan STEPS", turns as "--turns ORDER" }
 
@@ -36,11 +39,22 @@ fn main() -> u8 {
   // The run is the one that the options ask for.
   claim before migrate_and_report(workload, steps, limits) {
     any cli.read<Options>(_) returned options {
-      Options { pages, writers, working_set, write_rate, pause_at, max_rounds, seed, .. } = options
+      Options {
+        pages,
+        preloaded,
+        writers,
+        working_set,
+        write_rate,
+        pause_at,
+        max_rounds,
+        seed,
+        ..,
+      } = options
+
       plan.parse(options.plan) returned steps
         and not options.search
         and options.turns is none
-        and workload == Workload { pages, writers, working_set, write_rate, seed }
+        and workload == Workload { pages, preloaded, writers, working_set, write_rate, seed }
         and limits == Limits { pause_at, max_rounds }
     }
   }
@@ -85,8 +99,9 @@ fn main() -> u8 {
       else return cli.report(cli.invalid("harvester", "--turns must be one or more of s and w"))
   }
 
-  Options { pages, writers, working_set, write_rate, pause_at, max_rounds, seed, .. } = options
-  workload = Workload { pages, writers, working_set, write_rate, seed }
+  Options { pages, preloaded, writers, working_set, write_rate, pause_at, max_rounds, seed, .. } =
+    options
+  workload = Workload { pages, preloaded, writers, working_set, write_rate, seed }
   limits = Limits { pause_at, max_rounds }
 
   // The memory limit only applies inside an isolated call. Main itself could take all there is.
@@ -120,12 +135,14 @@ fn migrate_and_report(workload: Workload, steps: [Step], limits: Limits) -> u8 {
   // The report is of that run and of one audit, which is made after it.
   claim Machine.audit.calls.size <= 1
   claim before Machine.audit(_) { migration.run returned _ }
-  claim before report.describe(sent, shown_limits, audit) {
-    migration.run(_, _, shown_limits) returned sent and Machine.audit returned audit
+  claim before report.describe(preloaded, sent, shown_limits, audit) {
+    preloaded == workload.preloaded
+      and migration.run(_, _, shown_limits) returned sent
+      and Machine.audit returned audit
   }
 
   claim before io.write_stdout(text) {
-    any report.describe(_, _, audit) returned described {
+    any report.describe(_, _, _, audit) returned described {
       text == with_warning(described, steps, audit.is_clean())
     }
   }
@@ -140,7 +157,11 @@ fn migrate_and_report(workload: Workload, steps: [Step], limits: Limits) -> u8 {
     }
   }
 
-  print_with_warning(steps, report.describe(sent, limits, audit), has_passed: audit.is_clean())
+  print_with_warning(
+    steps,
+    report.describe(workload.preloaded, sent, limits, audit),
+    has_passed: audit.is_clean(),
+  )
 }
 
 fn replay_and_report(steps: [Step], order: [Turn]) -> u8 {

@@ -18,10 +18,10 @@ fn readme_examples() -> List<(Text, Text)> {
   examples
 }
 
-expect readme_examples().size == 5
+expect readme_examples().size == 6
 
 test "the README's examples print just what it shows" with scenarios {
-  (index, exit_code) = each((0, 0), (1, 1), (2, 0), (3, 1), (4, 0))
+  (index, exit_code) = each((0, 0), (1, 0), (2, 1), (3, 0), (4, 1), (5, 0))
   (options, stdout) = readme_examples()[index]
   with_tool(() => {
     expect run_command(options) == CommandResult { exit_code, stdout }
@@ -39,6 +39,98 @@ test "a guest that doesn't write is sent in one round" with scenarios {
 
           """,
       }
+  })
+}
+
+test "round 1 leaves out the preloaded pages, even if that's all of them" with scenarios {
+  (options, preloaded, sent) = each(
+    ("--preloaded 1000", "1,000 pages (4,000 KiB)", "24 pages"),
+    ("--pages 1 --preloaded 1", "1 page (4 KiB)", "0 pages"),
+  )
+
+  with_tool(() => {
+    expect run_command("{options} --writers 0") == CommandResult {
+      stdout: """
+        preloaded: {preloaded}
+        round 1: {sent}
+        final pause: 0 pages (0 KiB)
+        ok: 0 writes, none escaped, and the destination equals the guest
+
+        """,
+    }
+  })
+}
+
+const partly_preloaded = "--pages 300 --preloaded 70 --writers 2 --working-set 4 --pause-at 1"
+
+test "a guest that's partly preloaded loses none of its writes" with scenarios {
+  with_tool(() => {
+    expect run_command("{partly_preloaded} --seed 17") == CommandResult {
+      stdout: """
+        preloaded: 70 pages (280 KiB)
+        round 1: 230 pages
+        round 2: 8 pages
+        round 3: 3 pages
+        round 4: 4 pages
+        final pause: 0 pages (0 KiB)
+        ok: 112 writes, none escaped, and the destination equals the guest
+
+        """,
+    }
+  })
+}
+
+test "a run that fails also begins with the preloaded pages" with scenarios {
+  with_tool(() => {
+    expect run_command("--plan harvest+protect1,copy {partly_preloaded} --seed 5")
+      == CommandResult {
+        exit_code: 1,
+        stdout: """
+          preloaded: 70 pages (280 KiB)
+          round 1: 230 pages
+          final pause: 0 pages (0 KiB)
+          first escape: write 18 to page 86 (writer 0, virtual page 0, round 1)
+            it didn't trap, since the clean page was writable in stage 1
+          lost for good: write 68 to page 151 (writer 1, virtual page 2, round 1)
+          FAILED: the destination differs from the guest in 8 pages
+
+          """,
+      }
+  })
+}
+
+test "preloading no pages changes nothing" with scenarios {
+  with_tool(() => {
+    expect run_command("--preloaded 0") == CommandResult {
+      stdout: """
+        round 1: 1,024 pages
+        round 2: 192 pages
+        round 3: 61 pages
+        round 4: 30 pages
+        final pause: 16 pages (64 KiB)
+        ok: 567 writes, none escaped, and the destination equals the guest
+
+        """,
+    }
+  })
+}
+
+test "a run, a replay and a search all refuse a wrong count of preloaded pages" with scenarios {
+  mode = each("", "--turns ss", "--search")
+  options = each(
+    "--pages 64 --preloaded 65",
+    "--preloaded 65 --pages 64",
+    "--preloaded 1025",
+    "--preloaded 9223372036854775807",
+    "--preloaded -1",
+    "--preloaded 1.5",
+    "--preloaded many",
+    "--preloaded",
+  )
+
+  with_tool(() => {
+    result = run_command("{mode} {options}")
+    expect result.exit_code == 2 and result.stdout == "" and result.stderr.contains("--preloaded")
   })
 }
 
@@ -183,6 +275,7 @@ test "a replay stops at the first escape, and gives just the turns that it took"
 const other_options: List<Text> = [
   "",
   "--writers 0 --write-rate 0 --max-rounds 1 --pause-at 99 --seed 7",
+  "--preloaded 1024",
   "--pages 1099511627776 --working-set 1099511627776 --writers 72057594037927936",
 ]
 

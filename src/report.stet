@@ -11,14 +11,14 @@ const kib_per_page = 4
 pub const safe_plan = "safe: no order of turns lets a write escape\n"
 pub const warning = "warning: this plan can lose a write, as --search shows\n"
 
-pub fn describe(sent: Sent, limits: Limits, audit: Audit) -> Text {
+pub fn describe(preloaded: Size, sent: Sent, limits: Limits, audit: Audit) -> Text {
   claim result.ends_with(describe_audit(audit))
 
   var text = ""
+  if preloaded > 0 { text.add("preloaded: {pages_with_size(preloaded)}\n") }
   for index, count in sent.rounds { text.add("round {index + 1}: {pages(count)}\n") }
 
-  kib = sent.final_pause * kib_per_page
-  text.add("final pause: {pages(sent.final_pause)} ({kib.with_commas()} KiB)")
+  text.add("final pause: {pages_with_size(sent.final_pause)}")
   if sent.final_pause > limits.pause_at { text.add(", forced by the limit on rounds") }
 
   "{text}\n{describe_audit(audit)}"
@@ -107,3 +107,8 @@ fn explain(cause: Cause, route: Route) -> Str {
 }
 
 fn pages(count: Int) -> Text { count.with_noun("page", "pages") }
+
+fn pages_with_size(count: Size) -> Text {
+  kib = count * kib_per_page
+  "{pages(count)} ({kib.with_commas()} KiB)"
+}

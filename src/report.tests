@@ -12,7 +12,7 @@ test "a pause is only said to be forced if it's larger than the one that was ask
 
   // The limit on rounds has been reached in all three.
   report =
-    describe(Sent { rounds: [900], final_pause }, Limits { pause_at: 300, max_rounds: 1 }, clean)
+    describe(0, Sent { rounds: [900], final_pause }, Limits { pause_at: 300, max_rounds: 1 }, clean)
   expect report.lines() == [
     "round 1: 900 pages",
     line,

@@ -32,6 +32,7 @@ expect_exit 0 "$PROGRAM" --help
 expect_text out usage
 expect_text out '--turns ORDER'
 expect_text out --search
+expect_text out '--preloaded N'
 
 expect_exit 2 "$PROGRAM" --turns ''
 expect_text err --turns
@@ -56,6 +57,10 @@ expect_text out 'round 1: 1,048,576 pages'
 mv out first
 expect_exit 0 "$PROGRAM" --pages 1048576 --writers 64 --working-set 16384 --pause-at 16384
 diff first out
+
+expect_exit 0 "$PROGRAM" --pages 1048576 --preloaded 1000001 --writers 64 --working-set 16384 \
+  --pause-at 16384
+expect_text out 'preloaded: 1,000,001 pages (4,000,004 KiB)'
 
 # No machine has room for this many writers.
 expect_exit 102 "$PROGRAM" --writers 72057594037927936
