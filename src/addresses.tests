@@ -24,7 +24,7 @@ fn page_numbered(number: Int) -> Page {
   }
 }
 
-const pages = List.filled_by(64, page_numbered)
+pub const pages = List.filled_by(64, page_numbered)
 
 fn just(page: Page) -> States {
   bits = [

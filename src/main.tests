@@ -215,6 +215,19 @@ test "runs with three seeds fail just the plans that can lose a write" with scen
   })
 }
 
+test "with every page preloaded, a run still passes under each plan that's safe" with scenarios {
+  steps = each(
+    plain_search.usual_plans.filter(steps => not plain_search.can_lose_a_write(plan.parse(steps)))
+  )
+  with_tool(() => {
+    result = run_command(
+      "--plan {steps} --pages 70 --preloaded 70 --write-rate 400 --pause-at 0 --max-rounds 4"
+    )
+    expect result.exit_code == 0 and result.stdout.contains("\nround 4: ")
+    expect result.stdout.ends_with("none escaped, and the destination equals the guest\n")
+  })
+}
+
 test "an escape fails the run even if the destination is right by luck" with scenarios {
   workload = "--pages 2 --writers 1 --write-rate 100 --pause-at 0 --max-rounds 3 --seed 6"
   with_tool(() => {
