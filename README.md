@@ -121,17 +121,25 @@ lose a write by a different race from the one that the search shows. But that on
 plan that one address can break as well. A test checks this for every plan, of any length
 (src/addresses.tests).
 
+Nor does a search need a preloaded page. If a plan clears bits and is safe, two rounds with no
+writes leave the search's page just as a preloaded one starts. If it never clears them, a preloaded
+page stays dirty from its first write. A test checks both for every plan (src/preloaded.tests). But
+under a flawed plan, a preloaded page may lose a write in fewer turns than the search shows.
+
 ## What's proved, and what's tested
 ### Proved, for a guest of any size
 Under the default plan:
 - A machine is *safe* if nothing has escaped, every page that the destination lacks is dirty or
-  waiting, and no clean page is writable in either stage. It starts out safe.
+  waiting, and no clean page is writable in either stage. It starts out safe, however many pages are
+  preloaded.
 - The command's `atomic` block keeps it safe, and leaves each of the word's dirty pages clean,
   waiting and protected in both stages. The tasks take no other actions on the bitmap.
 - Everything else that a task can do to the machine keeps it safe too.
 - The final copy of a safe machine leaves the destination equal to the guest.
 
 Under any plan:
+- A machine starts out with its preloaded pages clean and at the destination. Every other page is
+  missing there, and is dirty or waiting. Only a write can make a clean page dirty or waiting.
 - Harvesting a word returns exactly the bits that were set, and leaves the word zero.
 - A write changes its own page and no other, and marks it just if both stages refuse it. Nothing
   else changes the guest's memory, and only a copy changes the destination.
@@ -160,9 +168,9 @@ Under any plan:
   on Stet letting no task run during a call of the machine, or during an `atomic` block.
 - For the same reason, the block is proved as it runs on a machine that no task shares
   (src/one_step.stet).
-- So it isn't proved that a whole run of a `safe` plan loses nothing. That also rests on two things
-  that are only tested: that a replay goes through a plan's steps and rounds as a run does, and that
-  one address stands for many.
+- So it isn't proved that a whole run of a `safe` plan loses nothing. That also rests on three
+  things that are only tested: that a replay goes through a plan's steps and rounds as a run does,
+  that one address stands for many, and that a dirty page stands for a preloaded one.
 - No proof rules out a panic, a hang or running out of memory.
 - The claims take "dirty" and "waiting" from the same functions that the code uses to read a bitmap.
   Those are tested against a plain set.
@@ -174,6 +182,8 @@ writer first sees the guest running, in the same turn.
 ### Only tested
 - Whole runs. Simulated runs of the default plan check the bitmap and both stages at every step, and
   runs of generated plans are compared with a plain version that has no tasks or bitmaps.
+- That a whole run preloads the pages that `--preloaded` asks for, and with no writers sends the
+  rest and no others.
 - That a round takes each of its steps on every word, protects all that it has read, copies every
   waiting page and lets the writers run in between.
 - That each action in a plan of your own does just what the table above says, and that runs fail
