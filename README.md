@@ -127,50 +127,51 @@ page stays dirty from its first write. A test checks both for every plan (src/pr
 under a flawed plan, a preloaded page may lose a write in fewer turns than the search shows.
 
 ## What's proved, and what's tested
+The proofs cover each step of a run, and the search of one page. That a whole run loses no write is
+only tested.
+
 ### Proved, for a guest of any size
-Under the default plan:
-- A machine is *safe* if nothing has escaped, every page that the destination lacks is dirty or
-  waiting, and no clean page is writable in either stage. It starts out safe, however many pages are
-  preloaded.
-- The command's `atomic` block keeps it safe, and leaves each of the word's dirty pages clean,
-  waiting and protected in both stages. The tasks take no other actions on the bitmap.
-- Everything else that a task can do to the machine keeps it safe too.
-- The final copy of a safe machine leaves the destination equal to the guest.
+Under the default plan, these three rules hold at the start, however many pages are preloaded:
+- No write has escaped.
+- Every page that the destination lacks is dirty or waiting.
+- Every page that isn't dirty is protected in both stages.
+
+Each step that a writer or the migration can take keeps them true, and if they hold at the pause,
+the final copy leaves the destination equal to the guest. The step that harvests a word leaves each
+of its dirty pages waiting, no longer dirty, and protected in both stages.
 
 Under any plan:
-- A machine starts out with its preloaded pages clean and at the destination. Every other page is
-  missing there, and is dirty or waiting. Only a write can make a clean page dirty or waiting.
+- Preloaded pages start out at the destination, and are neither dirty nor waiting. Only a write can
+  make such a page dirty or waiting. Every other page starts out missing, and due to be sent.
 - Harvesting a word returns exactly the bits that were set, and leaves the word zero.
-- A write changes its own page and no other, and marks it just if both stages refuse it. Nothing
-  else changes the guest's memory, and only a copy changes the destination.
+- A write changes its own page and no other, and sets its dirty bit just if both stages refuse it.
+  Nothing else changes the guest's memory, and only a copy changes the destination.
 - No escape goes unnoticed, and the first one that's recorded had really escaped.
-- The final copy sends just the pages that are dirty or waiting. The audit counts the pages that
-  still differ, and names the earliest write that they hold.
+- The final copy sends just the pages that are dirty or waiting. A last check counts the pages
+  that still differ, and finds the earliest write that they hold.
 - The verdict is `ok` just if nothing escaped and no page differs. Unless it panics or runs out of
   memory, a run exits with 0 just if that's so and its report was written.
 - A round's count is the number of copies that it made. Rounds go on while the count of remaining
   pages is above `--pause-at`, up to `--max-rounds`.
 
 ### Proved of searches and replays, for any plan
-- `--search` says `safe` just if no order of turns lets a write escape from its one page. Otherwise
-  the order that it replays ends in an escape, and no shorter order lets any write escape.
+Both follow one page, which has one address and isn't preloaded.
+- `--search` says `safe` just if no order of turns lets a write escape from that page. Otherwise the
+  order that it replays ends in an escape, and no shorter order does.
 - A replay takes the turns that it's given, and stops at the first escape and nowhere else. It picks
   the latest write as the one that escaped, and its verdict is `ok` just if there was none.
-- In a guest of any size, an action on a page's word, a write to the page or a copy of it does just
-  what it does in a replay. One that's aimed elsewhere leaves the page alone. For a write, the stage
-  1 entry that counts is that of its own address (src/same_rules.stet).
-- The warning follows the report of a run or a replay just if that passed, and some order of turns
-  on one page lets a write escape.
+- An action, a write or the copy of a waiting page does the same to a page in a guest of any size as
+  in a replay, and nothing to pages that it isn't aimed at. A write goes by the stage 1 entry of its
+  own address (src/same_rules.stet).
+- A run or a replay gets the warning just if it passed and `--search` would fail its plan.
 
 ### Where the proofs stop
-- The prover doesn't follow a value that tasks share. So it proves each step, and that the tasks
-  take no others, but not the conclusion that a whole run is safe in any order of turns. That rests
-  on Stet letting no task run during a call of the machine, or during an `atomic` block.
-- For the same reason, the block is proved as it runs on a machine that no task shares
-  (src/one_step.stet).
-- So it isn't proved that a whole run of a `safe` plan loses nothing. That also rests on three
-  things that are only tested: that a replay goes through a plan's steps and rounds as a run does,
-  that one address stands for many, and that a dirty page stands for a preloaded one.
+- The prover can't follow what tasks share, so it proves one step at a time, with no other task
+  running (src/one_step.stet). That a step is never interrupted rests on Stet, and on the `atomic`
+  block around joined actions.
+- It isn't proved that `safe` from `--search` holds for a whole run. Three links are only tested:
+  that a replay goes through a plan's steps and rounds as a run does, that one address stands for
+  many, and that a dirty page stands for a preloaded one.
 - No proof rules out a panic, a hang or running out of memory.
 - The claims take "dirty" and "waiting" from the same functions that the code uses to read a bitmap.
   Those are tested against a plain set.
@@ -182,14 +183,15 @@ writer first sees the guest running, in the same turn.
 ### Only tested
 - Whole runs. Simulated runs of the default plan check the bitmap and both stages at every step, and
   runs of generated plans are compared with a plain version that has no tasks or bitmaps.
-- That a whole run preloads the pages that `--preloaded` asks for, and with no writers sends the
-  rest and no others.
+- That a run's guest has the pages, preloaded pages and writers that the options ask for.
+- That with no writers, a run sends the pages that weren't preloaded, and no others. A plan that
+  copies a page before it clears its bit may send it more than once.
 - That a round takes each of its steps on every word, protects all that it has read, copies every
-  waiting page and lets the writers run in between.
+  waiting page and no other, and lets the writers run in between.
 - That each action in a plan of your own does just what the table above says, and that runs fail
   under just the plans that a search does. That's tried on every plan that takes each action once.
 - That a search takes the first of the shortest orders alphabetically, and how long it takes.
-- A replay's rounds, the names of its steps and its reason for an escape.
+- What a replay or a search prints: its rounds, steps, page states, reason and `--turns` order.
 - Counting the pages that remain, why a write escaped, and that a seed repeats its run.
 - Reading the options, a plan of your own and an order, the report's numbers and other words, the
   other exit codes, and the limit on memory.
