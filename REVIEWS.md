@@ -29,3 +29,31 @@ Both come from gaps that README.md or NOTES.md names, and look deliberate.
    takes three turns (`sws`). With the same options, `--turns sws` says `ok`, with the warning, and
    `--search` gives `ssssws`, in round 2. The verdict on the plan is right, and the ticket asks that
    both ignore the option, but a user may think that round 1 is safe. Should they follow it?
+
+## 2027-01-07, at 7e2d4de
+No bug found. This review looked where the one above didn't, and its two questions still stand.
+
+### Tried
+- 12,000 whole runs against a separate model, which shared only the seed's random numbers. They had
+  random plans, up to 2,500 pages and 300 writers, preloaded pages, and seeds across 64 bits. Every
+  report and exit code matched byte for byte. 3,007 of them failed, with each of the three reasons
+  and both `FAILED` lines, and 6,234 got the warning.
+- The 5,481 of those with `--preloaded 0`, and a search and a replay of each, against a build of
+  324f51f, from before that option. Every report was the same.
+- Long runs: write rates up to a million, 5 million rounds, and 200 million writes. Time grew in
+  step with the work, and more writes took no more memory.
+- A report cut short by a limit on file size, or sent to a read-only file, which both exit with 3.
+  A reader that waits 80 s, a nonblocking pipe, and a run that's suspended for 70 s or held to one
+  core all got the whole report. A signal during the report never looked like a verdict.
+- Eight runs, searches and replays, each at 57 memory limits from 16 to 128 MB. Each gave its usual
+  report, or 102 and none.
+- README.md's rule that a guest of 8,192 pages or more is paused by the limit on rounds, at 4,400
+  sizes. Plans with tabs, line breaks, capitals, or stray or missing separators.
+
+### Noticed, and not bugs
+README.md's figures for time and memory hold for the default writers, and a busy guest costs more.
+- `--pages 1048576` takes 0.7 s and 150 MB. With `--writers 64 --working-set 16384 --write-rate 1000`,
+  it makes 208 million writes in 124 s, and prints nothing until the end.
+- Each address takes about 45 bytes, and each writer counts for about 5 KB of the limit, which is
+  more than it uses. `--writers 30000 --working-set 1` peaks at 40 MB, but exits with 102 under
+  `STET_MEMORY=128M`.
