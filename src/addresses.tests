@@ -24,7 +24,7 @@ fn page_numbered(number: Int) -> Page {
   }
 }
 
-pub const pages = List.filled_by(64, page_numbered)
+pub const every_page_state = List.filled_by(64, page_numbered)
 
 fn just(page: Page) -> States {
   bits = [
@@ -44,11 +44,11 @@ fn just(page: Page) -> States {
   u64(1) << number
 }
 
-expect pages.map(just) == List.filled_by(64, number => u64(1) << number)
+expect every_page_state.map(just) == List.filled_by(64, number => u64(1) << number)
 
 fn after_each(states: States, change: fn(Page) -> Page) -> States {
   var changed: States = 0
-  for number, page in pages {
+  for number, page in every_page_state {
     if ((states >> number) & 1) == 1 { changed |= just(change(page)) }
   }
 
@@ -56,7 +56,7 @@ fn after_each(states: States, change: fn(Page) -> Page) -> States {
 }
 
 fn has_escape(states: States) -> Bool {
-  pages.any(page => page.has_escape() and (states & just(page)) != 0)
+  every_page_state.any(page => page.has_escape() and (states & just(page)) != 0)
 }
 
 // Adds the states that any number of writes lead to. A page with many addresses counts as open in

@@ -8,8 +8,8 @@ import random
 pub data Address { writer: Size, virtual_page: Size }
 
 pub type Layout {
-  pub readonly pages: List<List<Size>>,
-  pub readonly frames: List<Size>,
+  pub readonly stage_1: List<List<Size>>,  // By writer and virtual page
+  pub readonly frames: List<Size>,         // Stage 2, by page
   // The reverse of stage 1. Several addresses may lead to one page, even from the same writer.
   pub readonly addresses: List<List<Address>>,
 }
@@ -24,34 +24,38 @@ pub type Layout {
   }
 
   // The reverse map has every address, and nothing else.
-  claim every writer, row in @pages {
+  claim every writer, row in @stage_1 {
     every virtual_page, page in row {
       page < @addresses.size and @addresses[page].has(Address { writer, virtual_page })
     }
   }
   claim every page, addresses in @addresses {
-    every address in addresses { leads_to(@pages, address, page) }
+    every address in addresses { leads_to(@stage_1, address, page) }
   }
 
-spec fn leads_to(pages: [List<Size>], address: Address, page: Int) -> Bool {
-  address.writer < pages.size
-    and address.virtual_page < pages[address.writer].size
-    and pages[address.writer][address.virtual_page] == page
+spec fn leads_to(stage_1: [List<Size>], address: Address, page: Int) -> Bool {
+  address.writer < stage_1.size
+    and address.virtual_page < stage_1[address.writer].size
+    and stage_1[address.writer][address.virtual_page] == page
 }
 
 // Builds a layout from its stage 1, and scatters the pages over as many frames.
-pub fn Layout.new(page_count: Size, take pages: List<List<Size>>, edit rng: random.Rng) -> Layout {
-  require pages.all(row => row.all(page => page < page_count))
+pub fn Layout.new(
+  page_count: Size,
+  take stage_1: List<List<Size>>,
+  edit rng: random.Rng,
+) -> Layout {
+  require stage_1.all(row => row.all(page => page < page_count))
 
   var frames = List.filled_by(page_count, frame => Size(frame))
   rng.shuffle(edit frames)
 
   var addresses = List.filled(page_count, List<Address>())
-  for writer, row in pages {
+  for writer, row in stage_1 {
     for virtual_page, page in row { addresses[page].push(Address { writer, virtual_page }) }
   }
 
-  Layout { pages, frames, addresses }
+  Layout { stage_1, frames, addresses }
 }
 
 // Gives each writer `working_set` virtual pages, which lead to pages chosen at random.
@@ -63,19 +67,19 @@ pub fn Layout.random(
 ) -> Layout {
   require page_count > 0
 
-  pages =
+  stage_1 =
     List.filled_by(writers, _ => List.filled_by(working_set, _ => Size(rng.below(page_count))))
-  Layout.new(page_count, pages, edit rng)
+  Layout.new(page_count, stage_1, edit rng)
 }
 
 pub fn Layout.page_count(self) -> Size { @frames.size }
 
 pub fn Layout.maps(self, address: Address) -> Bool {
-  address.writer < @pages.size and address.virtual_page < @pages[address.writer].size
+  address.writer < @stage_1.size and address.virtual_page < @stage_1[address.writer].size
 }
 
 pub fn Layout.page_at(self, address: Address) -> Size {
   require @maps(address)
 
-  @pages[address.writer][address.virtual_page]
+  @stage_1[address.writer][address.virtual_page]
 }

@@ -12,7 +12,7 @@ test "a random layout has the sizes that were asked for, and uses each frame onc
   var rng = random.new(seed)
   layout = Layout.random(70, 3, 5, edit rng)
 
-  expect layout.pages.map(row => row.size) == [5, 5, 5]
+  expect layout.stage_1.map(row => row.size) == [5, 5, 5]
   expect layout.frames.sorted() == List.filled_by(70, frame => Size(frame))
   expect not layout.frames.is_sorted()
 }

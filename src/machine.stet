@@ -66,15 +66,15 @@ pub type Machine {
     }
   }
 
-  // Only a plan's actions can make a safe machine unsafe.
+  // Only a plan's actions can make a machine lose track of a write.
   claim every method except [act, harvest, clear] {
-    if (old self).is_safe() { @is_safe() }
+    if (old self).tracks_every_write() { @tracks_every_write() }
   }
 
   // Only a write can get a page sent that wasn't going to be.
   claim every method except [write] {
     every page: Size {
-      if @is_marked(page) { (old self).is_marked(page) }
+      if @is_remaining(page) { (old self).is_remaining(page) }
     }
   }
 
@@ -104,10 +104,10 @@ spec fn is_past(contents: Contents, page: Int, write_count: Int) -> Bool {
 
 // What the standard plan keeps true between its steps: nothing has escaped, every page that the
 // destination lacks is going to be copied, and a write to any clean page would trap.
-pub spec fn Machine.is_safe(self) -> Bool {
+pub spec fn Machine.tracks_every_write(self) -> Bool {
   @first_escape is none
     and (every page in 0..@page_count() {
-      if @is_stale(page) { @is_marked(page) }
+      if @is_stale(page) { @is_remaining(page) }
     })
     and (every page in 0..@page_count() {
       if @tables.is_open(page) { @dirty.has(page) }
@@ -125,16 +125,17 @@ pub spec fn Machine.has_escaped(self, write: Write) -> Bool {
   write.page < @page_count()
     and @contents(write.page) == :written(write)
     and @is_stale(write.page)
-    and not @is_marked(write.page)
+    and not @is_remaining(write.page)
 }
 
 // The destination begins with the first `preloaded` pages. The rest start out dirty, so that the
 // first round sends them.
 pub fn Machine.new(take layout: Layout, preloaded: Size = 0) -> Machine {
   require preloaded <= layout.page_count()
-  claim result.is_safe()
+  claim result.tracks_every_write()
   claim every page in 0..result.page_count() {
-    result.is_stale(page) == (page >= preloaded) and result.is_marked(page) == (page >= preloaded)
+    result.is_stale(page) == (page >= preloaded)
+      and result.is_remaining(page) == (page >= preloaded)
   }
 
   page_count = layout.page_count()
@@ -188,11 +189,11 @@ pub fn Machine.is_stale(self, page: Size) -> Bool {
   @destination[page] != @contents(page)
 }
 
-// Whether a page is going to be copied.
-pub fn Machine.is_marked(self, page: Size) -> Bool { @dirty.has(page) or @waiting.has(page) }
+// Whether a page remains to be copied, because it's dirty or waiting.
+pub fn Machine.is_remaining(self, page: Size) -> Bool { @dirty.has(page) or @waiting.has(page) }
 
 // How many pages the final copy would send if the guest were paused now.
-pub fn Machine.marked_count(self) -> Int {
+pub fn Machine.remaining_count(self) -> Int {
   var count = 0
   for word, bits in @dirty.words { count += (bits | @waiting.words[word]).count_ones() }
   count
@@ -233,13 +234,13 @@ pub fn Machine.write(edit self, address: Address) {
   page = @tables.layout.page_at(address)
   route = @tables.walk(address)
   if route is :trapped { @dirty.add(page) }
-  is_marked = @is_marked(page)
+  is_remaining = @is_remaining(page)
 
   @write_count += 1
   write = Write { number: @write_count, round: @round, address, page, route }
   @memory[@tables.layout.frames[page]] = :written(write)
 
-  if @first_escape is none and not is_marked {
+  if @first_escape is none and not is_remaining {
     @first_escape = Escape { write, cause: :not_trapped }
   }
 }
@@ -248,7 +249,7 @@ pub fn Machine.write(edit self, address: Address) {
 pub fn Machine.harvest(edit self, word: Size) -> u64 {
   require word < @word_count()
   claim result == old @dirty.words[word] and @dirty.words[word] == 0
-  claim every page: Size { @is_marked(page) == (old self).is_marked(page) }
+  claim every page: Size { @is_remaining(page) == (old self).is_remaining(page) }
 
   bits = @dirty.harvest(word)
   @waiting.add_word(word, bits)
@@ -368,28 +369,28 @@ pub fn Machine.copy_page(edit self, page: Size) {
 pub fn Machine.finish(edit self) -> Size {
   claim @is_paused and @first_escape == old @first_escape
 
-  // It sends the marked pages and no others, so it can't hide a write that was lost.
-  claim result == range_list(0, @page_count()).count(page => (old self).is_marked(page))
+  // It sends the remaining pages and no others, so it can't hide a write that was lost.
+  claim result == range_list(0, @page_count()).count(page => (old self).is_remaining(page))
   claim every page in 0..@page_count() {
-    @is_stale(page) == ((old self).is_stale(page) and not (old self).is_marked(page))
+    @is_stale(page) == ((old self).is_stale(page) and not (old self).is_remaining(page))
   }
 
-  claim if (old self).is_safe() { @has_arrived() }
+  claim if (old self).tracks_every_write() { @has_arrived() }
 
   @is_paused = true
   var sent: Size = 0
   for page in 0..@page_count() {
-    invariant sent == range_list(0, page).count(done => (old self).is_marked(done))
+    invariant sent == range_list(0, page).count(done => (old self).is_remaining(done))
     invariant every other in 0..@page_count() {
       if other < page {
-        @is_stale(other) == ((old self).is_stale(other) and not (old self).is_marked(other))
+        @is_stale(other) == ((old self).is_stale(other) and not (old self).is_remaining(other))
       } else {
         @is_stale(other) == (old self).is_stale(other)
-          and @is_marked(other) == (old self).is_marked(other)
+          and @is_remaining(other) == (old self).is_remaining(other)
       }
     }
 
-    if @is_marked(page) {
+    if @is_remaining(page) {
       @copy_page(page)
       sent += 1
     }

@@ -32,7 +32,7 @@ fn after_first_round() -> Machine {
 test "every page starts out dirty" {
   var machine = fresh()
   expect machine.dirty.words == [u64.max_value(), 3]
-  expect machine.stale_pages().size == 66 and machine.marked_count() == 66
+  expect machine.stale_pages().size == 66 and machine.remaining_count() == 66
   expect machine.finish() == 66
   expect machine.stale_pages().is_empty()
 }
@@ -61,7 +61,7 @@ test "the first write to a preloaded page traps, and one to the next page doesn'
 
 test "the final copy sends just the pages that were written since their last copy" {
   var machine = after_first_round()
-  expect machine.stale_pages().is_empty() and machine.marked_count() == 0
+  expect machine.stale_pages().is_empty() and machine.remaining_count() == 0
 
   machine.write(to_page_64)
   machine.write(to_page_64)
@@ -79,7 +79,7 @@ test "a page that's both dirty and waiting counts once" {
   machine.write(to_page_3)
 
   expect machine.dirty.has(3) and machine.waiting_pages(0) == [3]
-  expect machine.marked_count() == 1
+  expect machine.remaining_count() == 1
   expect machine.finish() == 1
 }
 
@@ -120,7 +120,7 @@ test "an escape still counts if a later write gets its page copied" {
   expect audit.stale_count == 0 and audit.first_lost is none and not audit.is_clean()
 }
 
-test "a write that doesn't trap is safe while its page is waiting" {
+test "a write that doesn't trap doesn't escape while its page is waiting" {
   var machine = after_first_round()
   machine.write(to_page_3)
   _ = machine.harvest(0)

@@ -6,7 +6,7 @@ import tasks
 import ./layout { Address, Layout }
 import ./machine { Machine }
 import ./plan { Action, Step }
-import ./turns { Schedule, Turns }
+import ./scheduler { Schedule, Scheduler }
 
 pub shared port Guest = Machine {
   write,
@@ -16,7 +16,7 @@ pub shared port Guest = Machine {
   finish,
   word_count,
   waiting_pages,
-  marked_count,
+  remaining_count,
   is_running,
   audit,
 }
@@ -44,7 +44,7 @@ const schedule_stream = 1
 const first_writer_stream = 2
 
 pub fn Workload.machine(self) -> Machine {
-  claim result.is_safe()
+  claim result.tracks_every_write()
 
   var rng = random.stream(@seed, layout_stream)
   Machine.new(Layout.random(@pages, @writers, @working_set, edit rng), @preloaded)
@@ -53,7 +53,7 @@ pub fn Workload.machine(self) -> Machine {
 // Migrates the guest while its writers run.
 pub fn run(workload: Workload, steps: [Step], limits: Limits) -> Sent {
   // Under the standard plan, the only actions are those of `harvest_in_one_step`. Every other
-  // operation keeps the machine safe by itself, so the order of turns doesn't matter.
+  // operation keeps `tracks_every_write` true by itself, so the order of turns doesn't matter.
   claim never uses Guest except [
     act_as_one,
     Guest.write,
@@ -62,7 +62,7 @@ pub fn run(workload: Workload, steps: [Step], limits: Limits) -> Sent {
     Guest.finish,
     Guest.word_count,
     Guest.waiting_pages,
-    Guest.marked_count,
+    Guest.remaining_count,
     Guest.is_running,
   ]
 
@@ -73,7 +73,7 @@ pub fn run(workload: Workload, steps: [Step], limits: Limits) -> Sent {
   claim if succeeds { migrate returned result }
 
   rng = random.stream(workload.seed, schedule_stream)
-  with Turns = Schedule.new(rng, workload.writers, workload.write_rate) {
+  with Scheduler = Schedule.new(rng, workload.writers, workload.write_rate) {
     (sent, _) = tasks.all(
       () => migrate(steps, limits),
       () => tasks.each_index(workload.writers, writer => run_writer(writer, workload)),
@@ -87,14 +87,14 @@ fn run_writer(writer: Size, workload: Workload) {
   // A writer only writes if the guest was running when it looked, earlier in the same turn.
   claim before Guest.write(_) {
     last Guest.is_running returned true
-      and after turns.wait(_) returned _ { Guest.is_running returned true }
+      and after scheduler.wait_for_turn(_) returned _ { Guest.is_running returned true }
   }
 
   var rng = random.stream(workload.seed, first_writer_stream + writer)
-  turns.wait(:writer(writer))
+  scheduler.wait_for_turn(:writer(writer))
   while Guest.is_running() {
     Guest.write(Address { writer, virtual_page: rng.below(workload.working_set) })
-    turns.end(:writer(writer))
+    scheduler.end_turn(:writer(writer))
   }
 }
 
@@ -109,25 +109,25 @@ fn migrate(steps: [Step], limits: Limits) -> Sent {
   // Another round only begins while too many pages remain, and only the limit cuts them short.
   claim if succeeds { 1 <= result.rounds.size <= limits.max_rounds }
   claim before run_round(_) {
-    not run_round called or last Guest.marked_count returned count and count > limits.pause_at
+    not run_round called or last Guest.remaining_count returned count and count > limits.pause_at
   }
 
   claim before Guest.finish() {
-    last Guest.marked_count returned count
+    last Guest.remaining_count returned count
       and (count <= limits.pause_at or run_round.calls.size == limits.max_rounds)
-      and after run_round(_) returned _ { Guest.marked_count called }
-      and after turns.wait(_) returned _ { Guest.marked_count called }
+      and after run_round(_) returned _ { Guest.remaining_count called }
+      and after scheduler.wait_for_turn(_) returned _ { Guest.remaining_count called }
   }
 
   // Even a small guest gets one round, or the run would pass without trying the plan.
   var rounds: List<Size> = [run_round(steps)]
-  while Guest.marked_count() > limits.pause_at and rounds.size < limits.max_rounds {
+  while Guest.remaining_count() > limits.pause_at and rounds.size < limits.max_rounds {
     rounds.push(run_round(steps))
   }
 
   // No writer has had a turn since that count, so it's the size of the final pause.
   final_pause = Guest.finish()
-  Turns.close()
+  Scheduler.close()
 
   Sent { rounds, final_pause }
 }
@@ -145,7 +145,7 @@ fn run_round(steps: [Step]) -> Size {
     match step {
       :each_word(actions) => for word, edit bits in seen {
         bits = act_as_one(actions, word, bits)
-        turns.end(:migration)
+        scheduler.end_turn(:migration)
       }
       :copy_pages => sent += copy_waiting_pages()
     }
@@ -177,7 +177,7 @@ fn copy_waiting_pages() -> Size {
     for page in Guest.waiting_pages(word) {
       Guest.copy_page(page)
       sent += 1
-      turns.end(:migration)
+      scheduler.end_turn(:migration)
     }
   }
 

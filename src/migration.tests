@@ -14,7 +14,7 @@ fn is_up_to_date(page: Size) -> Bool {
   Guest.destination[page] == Guest.memory[Guest.tables.layout.frames[page]]
 }
 
-fn no_write_is_unmarked() -> Bool {
+fn stale_pages_are_remaining() -> Bool {
   for page in 0..Guest.memory.size {
     if not (is_up_to_date(page) or Guest.dirty.has(page) or Guest.waiting.has(page)) {
       return false
@@ -35,11 +35,11 @@ fn clean_pages_are_protected() -> Bool {
   true
 }
 
-test "in any order of turns, no write goes unmarked and the destination ends up equal" (seed: Int) {
+test "in any order of turns, no write is missed and the destination ends up equal" (seed: Int) {
   workload = Workload { ..busy(seed), pages: each(5, 66) }
   with Guest = workload.machine() {
     sent = always(
-      () => no_write_is_unmarked() and clean_pages_are_protected(),
+      () => stale_pages_are_remaining() and clean_pages_are_protected(),
       () => simulate(() => run(workload, standard, four_rounds)),
     )
 
@@ -49,12 +49,12 @@ test "in any order of turns, no write goes unmarked and the destination ends up 
   }
 }
 
-test "nor does a write to a preloaded page go unmarked, in any order of turns" (seed: Int) {
+test "nor does a write to a preloaded page get missed, in any order of turns" (seed: Int) {
   (pages, preloaded) = each((5, 3), (66, 65), (66, 66))
   workload = Workload { ..busy(seed), pages, preloaded }
   with Guest = workload.machine() {
     _ = always(
-      () => no_write_is_unmarked() and clean_pages_are_protected(),
+      () => stale_pages_are_remaining() and clean_pages_are_protected(),
       () => simulate(() => run(workload, standard, four_rounds)),
     )
 
@@ -162,7 +162,7 @@ test "a run that's canceled fails, and gives no counts for the rounds that it cu
     () => {
       while Guest.round < 2 and tasks.yield_now() {}
     },
-  ) fails turns.Interrupted {}
+  ) fails scheduler.Interrupted {}
 
   expect Guest.round == 2 and Guest.is_running()
 }

@@ -111,7 +111,7 @@ test "the machine notices just the escapes that the model does, at the same step
   }
 
   remaining = model.dirty.union(model.waiting).size
-  expect guest.marked_count() == remaining
+  expect guest.remaining_count() == remaining
   expect guest.finish() == remaining
 
   audit = guest.audit()

@@ -16,11 +16,11 @@ type Page {
   uncopied: Write? = none,           // Its latest write, if that came after its last copy
 }
 
-fn Page.is_marked(self) -> Bool { @is_dirty or @is_waiting }
+fn Page.is_remaining(self) -> Bool { @is_dirty or @is_waiting }
 
 // The write that nothing is going to copy, if there is one.
 fn Page.escaped(self) -> Write? {
-  if @is_marked() { none } else { @uncopied }
+  if @is_remaining() { none } else { @uncopied }
 }
 
 type PlainRun {
@@ -141,7 +141,7 @@ fn plain_run(workload: Workload, steps: [Step], limits: Limits) -> (Sent, Audit)
   var run = PlainRun(workload), rounds = List<Size>()
   for _ in 0..limits.max_rounds {
     rounds.push(run.run_round(steps))
-    if run.pages.count(page => page.is_marked()) <= limits.pause_at { break }
+    if run.pages.count(page => page.is_remaining()) <= limits.pause_at { break }
   }
 
   lost = run.pages.filter_map(page => page.escaped()).sorted_by(write => write.number)
@@ -152,7 +152,7 @@ fn plain_run(workload: Workload, steps: [Step], limits: Limits) -> (Sent, Audit)
     first_lost: lost.first(),
   }
 
-  (Sent { rounds, final_pause: run.pages.count(page => page.is_marked()) }, audit)
+  (Sent { rounds, final_pause: run.pages.count(page => page.is_remaining()) }, audit)
 }
 
 fn real_run(workload: Workload, steps: [Step], limits: Limits) -> (Sent, Audit) {

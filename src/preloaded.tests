@@ -21,7 +21,7 @@ fn every_kind_of_plan() -> List<List<Step>> {
   var effects = Set<List<Page>>()
   while to_visit.pop() is some(steps) {
     // Unlike a whole round, this keeps `was_read`, which the steps that follow depend on.
-    var effect = addresses.pages
+    var effect = addresses.every_page_state
     for step in steps { effect = effect.map(page => page.after_step(step)) }
     if not effects.add(effect) { continue }
 

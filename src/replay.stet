@@ -65,9 +65,9 @@ pub fn Taken.turn(self) -> Turn {
 }
 
 // The write that escaped, by its turn. Turns are numbered from 1.
-pub data Escape { turn: Size, route: Route, cause: Cause }
+pub data ReplayEscape { turn: Size, route: Route, cause: Cause }
 
-pub data Replay { taken: List<Taken>, escape: Escape? }
+pub data Replay { taken: List<Taken>, escape: ReplayEscape? }
 
 // Takes the turns in order, and stops at the first escape.
 pub fn run(steps: [Step], order: [Turn]) -> Replay {
@@ -112,7 +112,7 @@ pub fn run(steps: [Step], order: [Turn]) -> Replay {
     if state.page.has_escape() {
       (write_turn, route) = latest_write else panic("only a write can escape")
       cause: Cause = if turn is :write { :not_trapped } else { :bit_wiped }
-      return Replay { taken, escape: Escape { turn: write_turn, route, cause } }
+      return Replay { taken, escape: ReplayEscape { turn: write_turn, route, cause } }
     }
   }
 

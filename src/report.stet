@@ -58,7 +58,7 @@ pub fn describe_replay(steps: [Step], replayed: Replay) -> Text {
   var text = ""
   for index, taken in replayed.taken {
     name = if taken.step is some(at) { steps[at].written() } else { "write" }
-    state = "{marks(taken.page)}, {permissions(taken.page)}"
+    state = "{status(taken.page)}, {permissions(taken.page)}"
     text.add("turn {index + 1} (round {taken.round}): {name} -> {state}\n")
   }
 
@@ -79,7 +79,7 @@ fn replay_verdict(replayed: Replay) -> Text {
   text + "FAILED: --turns {order} lets a write escape\n"
 }
 
-fn marks(page: Page) -> Str {
+fn status(page: Page) -> Str {
   match (page.is_dirty, page.is_waiting) {
     (false, false) => "clean"
     (true, false) => "dirty"

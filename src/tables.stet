@@ -16,14 +16,14 @@ pub type Tables {
   pub readonly writable_pages: List<Bool>,            // Stage 2
 }
   claim @writable_pages.size == @layout.page_count()
-  claim @writable_addresses.size == @layout.pages.size
-  claim every writer, row in @writable_addresses { row.size == @layout.pages[writer].size }
+  claim @writable_addresses.size == @layout.stage_1.size
+  claim every writer, row in @writable_addresses { row.size == @layout.stage_1[writer].size }
 
 // The guest was running before the migration began, so everything starts out writable.
 pub fn Tables.new(take layout: Layout) -> Tables {
   claim result.layout == old layout
 
-  writable_addresses = layout.pages.map(row => List.filled(row.size, true))
+  writable_addresses = layout.stage_1.map(row => List.filled(row.size, true))
   writable_pages = List.filled(layout.page_count(), true)
   Tables { layout, writable_addresses, writable_pages }
 }
@@ -32,7 +32,7 @@ pub fn Tables.new(take layout: Layout) -> Tables {
 pub spec fn Tables.is_open_in_stage_1(self, page: Size) -> Bool {
   any writer in 0..@writable_addresses.size {
     any virtual_page in 0..@writable_addresses[writer].size {
-      @writable_addresses[writer][virtual_page] and @layout.pages[writer][virtual_page] == page
+      @writable_addresses[writer][virtual_page] and @layout.stage_1[writer][virtual_page] == page
     }
   }
 }

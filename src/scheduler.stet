@@ -1,4 +1,4 @@
-// Decides which task runs next. The seed chooses the order, and not the machine's scheduler, so
+// Decides which task runs next. The seed chooses the order, and not the runtime, so
 // that a run which loses a write can be repeated exactly.
 import random
 import tasks
@@ -7,7 +7,7 @@ pub type Task = migration | writer(Size)
 
 pub data Interrupted {}
 
-pub shared port Turns = Schedule { pass, close, may_run }
+pub shared port Scheduler = Schedule { pass, close, may_run }
 
 pub type Schedule {
   rng: random.Rng,
@@ -46,12 +46,12 @@ fn Schedule.close(edit self) {
 
 fn Schedule.may_run(self, task: Task) -> Bool { @is_closed or @holder == task }
 
-pub fn wait(task: Task) {
-  if not task.notify().wait_until(() => Turns.may_run(task)) { fail Interrupted {} }
+pub fn wait_for_turn(task: Task) {
+  if not task.notify().wait_until(() => Scheduler.may_run(task)) { fail Interrupted {} }
 }
 
 // Ends a task's turn, and waits for its next one.
-pub fn end(task: Task) {
-  Turns.pass()
-  wait(task)
+pub fn end_turn(task: Task) {
+  Scheduler.pass()
+  wait_for_turn(task)
 }
