@@ -17,8 +17,8 @@ fn page_numbered(number: Int) -> Page {
   Page {
     is_dirty: bits[0],
     is_waiting: bits[1],
-    is_open_in_stage_1: bits[2],
-    is_open_in_stage_2: bits[3],
+    is_writable_in_stage_1: bits[2],
+    is_writable_in_stage_2: bits[3],
     was_read: bits[4],
     has_uncopied_write: bits[5],
   }
@@ -30,8 +30,8 @@ fn just(page: Page) -> States {
   bits = [
     page.is_dirty,
     page.is_waiting,
-    page.is_open_in_stage_1,
-    page.is_open_in_stage_2,
+    page.is_writable_in_stage_1,
+    page.is_writable_in_stage_2,
     page.was_read,
     page.has_uncopied_write,
   ]
@@ -59,12 +59,12 @@ fn has_escape(states: States) -> Bool {
   every_page_state.any(page => page.has_escape() and (states & just(page)) != 0)
 }
 
-// Adds the states that any number of writes lead to. A page with many addresses counts as open in
-// stage 1 if any of them is, and the next write may still come through one that's protected.
+// Adds the states that any number of writes lead to. A page with many addresses counts as writable
+// in stage 1 if any of them is, and the next write may still come through one that's protected.
 fn with_writes(states: States, has_spare_address: Bool) -> States {
   var more = states | after_each(states, page => page.after_write())
   if has_spare_address {
-    more |= after_each(states, page => Page { ..page, is_open_in_stage_1: false }.after_write())
+    more |= after_each(states, page => Page { ..page, is_writable_in_stage_1: false }.after_write())
   }
 
   if more == states { states } else { with_writes(more, has_spare_address) }

@@ -102,7 +102,7 @@ spec fn is_past(contents: Contents, page: Int, write_count: Int) -> Bool {
   }
 }
 
-// What the standard plan keeps true between its steps: nothing has escaped, every page that the
+// What the default plan keeps true between its steps: nothing has escaped, every page that the
 // destination lacks is going to be copied, and a write to any clean page would trap.
 pub spec fn Machine.tracks_every_write(self) -> Bool {
   @first_escape is none
@@ -110,7 +110,7 @@ pub spec fn Machine.tracks_every_write(self) -> Bool {
       if @is_stale(page) { @is_remaining(page) }
     })
     and (every page in 0..@page_count() {
-      if @tables.is_open(page) { @dirty.has(page) }
+      if @tables.is_writable(page) { @dirty.has(page) }
     })
 }
 
@@ -151,8 +151,8 @@ pub fn Machine.new(take layout: Layout, preloaded: Size = 0) -> Machine {
   for page in 0..preloaded {
     invariant every other, is_writable in tables.writable_pages { is_writable == (other >= page) }
     invariant every other: Size {
-      tables.is_open_in_stage_1(other)
-        == (other >= page and Tables.new(old layout).is_open_in_stage_1(other))
+      tables.is_writable_in_stage_1(other)
+        == (other >= page and Tables.new(old layout).is_writable_in_stage_1(other))
     }
 
     destination[page] = :original
@@ -295,15 +295,15 @@ pub fn Machine.protect_stage_1(edit self, word: Size, bits: u64) {
   claim @tables.layout == old @tables.layout
     and @tables.writable_pages == old @tables.writable_pages
   claim every page: Size {
-    @tables.is_open_in_stage_1(page)
-      == (not bitmap.covers(word, bits, page) and (old @tables).is_open_in_stage_1(page))
+    @tables.is_writable_in_stage_1(page)
+      == (not bitmap.covers(word, bits, page) and (old @tables).is_writable_in_stage_1(page))
   }
 
   pages = bitmap.pages_of(word, bits)
   for index, page in pages {
     invariant every other: Size {
-      @tables.is_open_in_stage_1(other)
-        == (not pages[..index].has(other) and (old @tables).is_open_in_stage_1(other))
+      @tables.is_writable_in_stage_1(other)
+        == (not pages[..index].has(other) and (old @tables).is_writable_in_stage_1(other))
     }
 
     @tables.protect_stage_1(page)

@@ -84,7 +84,7 @@ test "a page that's both dirty and waiting counts once" {
 }
 
 // Page 3 has been harvested and copied in round 2, but not protected.
-fn with_page_3_left_open() -> Machine {
+fn with_page_3_left_writable() -> Machine {
   var machine = after_first_round()
   machine.write(to_page_3)
   machine.begin_round()
@@ -94,7 +94,7 @@ fn with_page_3_left_open() -> Machine {
 }
 
 test "a write to a clean page that's still writable is named" {
-  var machine = with_page_3_left_open()
+  var machine = with_page_3_left_writable()
   machine.write(to_page_3)
   expect machine.finish() == 0
 
@@ -108,7 +108,7 @@ test "a write to a clean page that's still writable is named" {
 }
 
 test "an escape still counts if a later write gets its page copied" {
-  var machine = with_page_3_left_open()
+  var machine = with_page_3_left_writable()
   machine.write(to_page_3)
   machine.protect_stage_1(0, 1 << 3)
   machine.protect_stage_2(0, 1 << 3)

@@ -15,7 +15,7 @@ type PageCount = Int where 1 <= it <= 1 << 40
 // Simulates a pre-copy migration, and checks that its dirty page tracking loses no write.
 data Options {
   // each round's steps, from harvest, read, clear, protect1, protect2 and copy
-  plan: Text = plan.standard,
+  plan: Text = plan.default_text,
   pages: PageCount = 1024,      // pages of guest memory
   preloaded: Size = 0,          // the destination begins with the first N pages
   writers: Size = 4,            // writer tasks in the guest
@@ -33,7 +33,7 @@ data Options {
 
 Options is cli.Cli { plan as "--plan STEPS", turns as "--turns ORDER" }
 
-claim Options {}.plan == plan.standard
+claim Options {}.plan == plan.default_text
 
 fn main() -> u8 {
   // The run is the one that the options ask for.

@@ -336,7 +336,7 @@ test "an order that's empty or has another character, or one given to a search, 
   })
 }
 
-test "a search calls the standard plan safe, whatever the other options" with scenarios {
+test "a search calls the default plan safe, whatever the other options" with scenarios {
   options = each(other_options)
   with_tool(() => {
     expect run_command("--search {options}")

@@ -52,7 +52,7 @@ pub fn Workload.machine(self) -> Machine {
 
 // Migrates the guest while its writers run.
 pub fn run(workload: Workload, steps: [Step], limits: Limits) -> Sent {
-  // Under the standard plan, the only actions are those of `harvest_in_one_step`. Every other
+  // Under the default plan, the only actions are those of `harvest_in_one_step`. Every other
   // operation keeps `tracks_every_write` true by itself, so the order of turns doesn't matter.
   claim never uses Guest except [
     act_as_one,
@@ -67,7 +67,7 @@ pub fn run(workload: Workload, steps: [Step], limits: Limits) -> Sent {
   ]
 
   claim before act_as_one(actions, _, _) {
-    if steps == plan.standard_steps { actions == plan.standard_actions }
+    if steps == plan.default_steps { actions == plan.default_actions }
   }
 
   claim if succeeds { migrate returned result }

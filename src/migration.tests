@@ -1,11 +1,11 @@
 import sim
+import ./plan { default_steps }
 
 // Few addresses and many writes, so that the tasks often meet on one page.
 fn busy(seed: Int) -> Workload {
   Workload { pages: 66, writers: 3, working_set: 4, write_rate: 120, seed }
 }
 
-const standard = plan.parse(plan.standard)
 const four_rounds = Limits { pause_at: 0, max_rounds: 4 }
 
 with Guest = busy(1).machine()
@@ -40,7 +40,7 @@ test "in any order of turns, no write is missed and the destination ends up equa
   with Guest = workload.machine() {
     sent = always(
       () => stale_pages_are_remaining() and clean_pages_are_protected(),
-      () => simulate(() => run(workload, standard, four_rounds)),
+      () => simulate(() => run(workload, default_steps, four_rounds)),
     )
 
     expect sent.rounds[0] == workload.pages
@@ -55,7 +55,7 @@ test "nor does a write to a preloaded page get missed, in any order of turns" (s
   with Guest = workload.machine() {
     _ = always(
       () => stale_pages_are_remaining() and clean_pages_are_protected(),
-      () => simulate(() => run(workload, standard, four_rounds)),
+      () => simulate(() => run(workload, default_steps, four_rounds)),
     )
 
     for page in 0..pages { expect is_up_to_date(page) }
@@ -80,15 +80,15 @@ test "with no writers, a run sends the pages that the destination lacks, and no 
 
 test "however the tasks are scheduled, a seed gives the same run" {
   (sent, memory) = with Guest = busy(1).machine() {
-    (run(busy(1), standard, four_rounds), Guest.memory)
+    (run(busy(1), default_steps, four_rounds), Guest.memory)
   }
 
-  expect simulate(() => run(busy(1), standard, four_rounds)) == sent
+  expect simulate(() => run(busy(1), default_steps, four_rounds)) == sent
   expect Guest.memory == memory
 }
 
 test "the counts are those of the copies that were made" {
-  steps = each(standard, standard + standard)
+  steps = each(default_steps, default_steps + default_steps)
   sent = run(busy(1), steps, four_rounds)
   expect sent.rounds.size == 4 and sent.rounds.all(count => count > 0)
   expect sent.rounds.sum() == Guest.copy_page.calls.size
@@ -105,7 +105,7 @@ test "a round that reads twice protects the pages of both reads" {
 }
 
 test "a write is stamped with the round that it landed in" {
-  sent = run(busy(1), standard, Limits { pause_at: 0, max_rounds: each(1, 2, 3) })
+  sent = run(busy(1), default_steps, Limits { pause_at: 0, max_rounds: each(1, 2, 3) })
   latest = Guest.memory.first_where(
     contents => contents is :written(write) and write.number == Guest.write_count
   )
@@ -114,18 +114,18 @@ test "a write is stamped with the round that it landed in" {
 }
 
 test "an idle guest takes one round, and has nothing left for the pause" {
-  expect run(Workload { ..busy(1), write_rate: 0 }, standard, four_rounds)
+  expect run(Workload { ..busy(1), write_rate: 0 }, default_steps, four_rounds)
     == Sent { rounds: [66], final_pause: 0 }
 }
 
 test "the guest is paused as soon as few enough pages remain" {
   // The writers only reach 12 pages.
-  sent = simulate(() => run(busy(1), standard, Limits { pause_at: 12, max_rounds: 4 }))
+  sent = simulate(() => run(busy(1), default_steps, Limits { pause_at: 12, max_rounds: 4 }))
   expect sent.rounds == [66] and sent.final_pause <= 12
 }
 
 test "a guest that's small enough to pause at once still gets one round" {
-  expect run(busy(1), standard, Limits { pause_at: 66, max_rounds: 4 }).rounds == [66]
+  expect run(busy(1), default_steps, Limits { pause_at: 66, max_rounds: 4 }).rounds == [66]
 }
 
 table Design           | steps: Str                          | is_safe: Bool {
@@ -158,7 +158,7 @@ test "a flawed design lets a write escape with some seed, and a safe one with no
 
 test "a run that's canceled fails, and gives no counts for the rounds that it cut short" {
   expect tasks.cancel_when(
-    () => run(busy(1), standard, four_rounds),
+    () => run(busy(1), default_steps, four_rounds),
     () => {
       while Guest.round < 2 and tasks.yield_now() {}
     },

@@ -27,8 +27,8 @@ type Move =
 type Model {
   dirty: Set<Size> = Set(),
   waiting: Set<Size> = Set(),
-  open_in_stage_1: Set<Target> = Set(),
-  open_in_stage_2: Set<Size> = Set(),
+  writable_in_stage_1: Set<Target> = Set(),
+  writable_in_stage_2: Set<Size> = Set(),
   uncopied: Map<Size, Size> = Map(),  // A page's latest write, if it came after its last copy
   write_count: Size = 0,
 }
@@ -36,10 +36,10 @@ type Model {
 fn Model.apply(edit self, move: Move) {
   match move {
     :write(target) => {
-      if not @open_in_stage_1.has(target) {
-        if not @open_in_stage_2.has(target.page) { _ = @dirty.add(target.page) }
-        _ = @open_in_stage_1.add(target)
-        _ = @open_in_stage_2.add(target.page)
+      if not @writable_in_stage_1.has(target) {
+        if not @writable_in_stage_2.has(target.page) { _ = @dirty.add(target.page) }
+        _ = @writable_in_stage_1.add(target)
+        _ = @writable_in_stage_2.add(target.page)
       }
 
       @write_count += 1
@@ -51,8 +51,8 @@ fn Model.apply(edit self, move: Move) {
     }
     :read(word) => @waiting.add_all(@dirty.filter(page => page / 64 == word))
     :clear(word) => @dirty.retain(page => page / 64 != word)
-    :protect1(word) => @open_in_stage_1.retain(target => target.page / 64 != word)
-    :protect2(word) => @open_in_stage_2.retain(page => page / 64 != word)
+    :protect1(word) => @writable_in_stage_1.retain(target => target.page / 64 != word)
+    :protect2(word) => @writable_in_stage_2.retain(page => page / 64 != word)
     :copy_page(target) => {
       @waiting.retain(page => page != target.page)
       @uncopied.retain((page, _) => page != target.page)

@@ -9,8 +9,8 @@ import ./tables { Route }
 pub data Page {
   is_dirty: Bool = true,
   is_waiting: Bool = false,
-  is_open_in_stage_1: Bool = true,
-  is_open_in_stage_2: Bool = true,
+  is_writable_in_stage_1: Bool = true,
+  is_writable_in_stage_2: Bool = true,
   was_read: Bool = false,  // Whether this round has read its bit, and so protects it
   has_uncopied_write: Bool = false,
 }
@@ -18,8 +18,8 @@ pub data Page {
 // A search never starts from this. src/preloaded.tests checks that it doesn't need to.
 pub const preloaded_page = Page {
   is_dirty: false,
-  is_open_in_stage_1: false,
-  is_open_in_stage_2: false,
+  is_writable_in_stage_1: false,
+  is_writable_in_stage_2: false,
 }
 
 // Whether it holds a write that nothing is going to copy.
@@ -27,7 +27,13 @@ pub fn Page.has_escape(self) -> Bool { @has_uncopied_write and not @is_dirty and
 
 // How a write would get its permission now.
 pub fn Page.route(self) -> Route {
-  if @is_open_in_stage_1 { :cached } else if @is_open_in_stage_2 { :refilled } else { :trapped }
+  if @is_writable_in_stage_1 {
+    :cached
+  } else if @is_writable_in_stage_2 {
+    :refilled
+  } else {
+    :trapped
+  }
 }
 
 pub fn Page.after_write(self) -> Page {
@@ -35,8 +41,8 @@ pub fn Page.after_write(self) -> Page {
   Page {
     ..self,
     is_dirty: @is_dirty or is_trapped,
-    is_open_in_stage_1: true,
-    is_open_in_stage_2: @is_open_in_stage_2 or is_trapped,
+    is_writable_in_stage_1: true,
+    is_writable_in_stage_2: @is_writable_in_stage_2 or is_trapped,
     has_uncopied_write: true,
   }
 }
@@ -56,8 +62,8 @@ fn Page.after_action(self, action: Action) -> Page {
     :harvest => Page { ..@after_read(), is_dirty: false }
     :read => @after_read()
     :clear => Page { ..self, is_dirty: false }
-    :protect1 => Page { ..self, is_open_in_stage_1: @is_open_in_stage_1 and not @was_read }
-    :protect2 => Page { ..self, is_open_in_stage_2: @is_open_in_stage_2 and not @was_read }
+    :protect1 => Page { ..self, is_writable_in_stage_1: @is_writable_in_stage_1 and not @was_read }
+    :protect2 => Page { ..self, is_writable_in_stage_2: @is_writable_in_stage_2 and not @was_read }
   }
 }
 

@@ -210,7 +210,7 @@ test "a run of any plan agrees with the plain version" (
 
 // Generated plans nearly always lose a write at once. These get further.
 const lasting_plans: List<Text> = [
-  plan.standard,
+  plan.default_text,
   "harvest,protect1,protect2,copy",
   "read,clear+protect1+protect2,copy",
   "read+protect1+protect2,clear,copy",

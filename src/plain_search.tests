@@ -7,15 +7,15 @@ type Page {
   is_waiting: Bool = false,
   is_stale: Bool = true,
   was_read: Bool = false,  // In this round
-  open_addresses: [Bool; 2] = [true, true],
-  is_open_in_stage_2: Bool = true,
+  writable_addresses: [Bool; 2] = [true, true],
+  is_writable_in_stage_2: Bool = true,
 }
 
 fn after_write(take page: Page, address: Size) -> Page {
-  if not page.open_addresses[address] {
-    if not page.is_open_in_stage_2 { page.is_dirty = true }
-    page.open_addresses[address] = true
-    page.is_open_in_stage_2 = true
+  if not page.writable_addresses[address] {
+    if not page.is_writable_in_stage_2 { page.is_dirty = true }
+    page.writable_addresses[address] = true
+    page.is_writable_in_stage_2 = true
   }
 
   Page { ..page, is_stale: true }
@@ -32,8 +32,8 @@ fn after_step(take page: Page, step: Step) -> Page {
     }
 
     if action is :harvest | :clear { page.is_dirty = false }
-    if action is :protect1 and page.was_read { page.open_addresses = [false, false] }
-    if action is :protect2 and page.was_read { page.is_open_in_stage_2 = false }
+    if action is :protect1 and page.was_read { page.writable_addresses = [false, false] }
+    if action is :protect2 and page.was_read { page.is_writable_in_stage_2 = false }
   }
 
   page
@@ -60,7 +60,7 @@ pub fn can_lose_a_write(steps: [Step]) -> Bool {
   false
 }
 
-expect not can_lose_a_write(plan.parse(plan.standard))
+expect not can_lose_a_write(plan.parse(plan.default_text))
 expect can_lose_a_write(plan.parse("read,clear+protect1+protect2,copy"))
 
 // Every plan that begins with `start`, and then has each of the `rest` once.

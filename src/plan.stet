@@ -3,8 +3,8 @@
 // Commas separate the steps, and writers may run between them. The actions that are joined by `+`
 // happen as one.
 
-// The order that loses nothing, since a page's bit is cleared as it's protected in both stages.
-pub const standard = "harvest+protect1+protect2,copy"
+// The default plan loses nothing, since a page's bit is cleared as it's protected in both stages.
+pub const default_text = "harvest+protect1+protect2,copy"
 
 // What a step can do to one word of the dirty bitmap.
 pub type Action = harvest | read | clear | protect1 | protect2
@@ -19,12 +19,12 @@ pub fn Step.written(self) -> Text {
   }
 }
 
-// What the parser makes of the standard plan, and the actions that its harvest is proved for.
-pub const standard_steps = parse(standard)
-pub const standard_actions: [Action; 3] = [:harvest, :protect1, :protect2]
+// What the parser makes of the default plan, and the actions that its harvest is proved for.
+pub const default_steps = parse(default_text)
+pub const default_actions: [Action; 3] = [:harvest, :protect1, :protect2]
 
-pub proof fn standard_plan_harvests_and_copies() {
-  claim standard_steps is [:each_word(actions), :copy_pages] and actions == standard_actions
+pub proof fn default_plan_harvests_and_copies() {
+  claim default_steps is [:each_word(actions), :copy_pages] and actions == default_actions
 }
 
 pub table Problem | message: LogLine {

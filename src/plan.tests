@@ -1,4 +1,4 @@
-expect parse(standard) == [:each_word([:harvest, :protect1, :protect2]), :copy_pages]
+expect parse(default_text) == [:each_word([:harvest, :protect1, :protect2]), :copy_pages]
 
 test "spaces around a name are ignored" {
   expect parse(" read, clear + protect2 , copy ")

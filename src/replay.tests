@@ -57,7 +57,7 @@ test "a replay of any plan agrees with the machine" (
 test "every order of ten turns agrees with the machine, for each reason that a write can escape" {
   steps = plan.parse(
     each(
-      plan.standard,
+      plan.default_text,
       "harvest+protect1,copy",
       "harvest,protect1,protect2,copy",
       "read,clear+protect1+protect2,copy",

@@ -89,7 +89,7 @@ fn status(page: Page) -> Str {
 }
 
 fn permissions(page: Page) -> Str {
-  match (page.is_open_in_stage_1, page.is_open_in_stage_2) {
+  match (page.is_writable_in_stage_1, page.is_writable_in_stage_2) {
     (false, false) => "protected"
     (true, false) => "writable in stage 1"
     (false, true) => "writable in stage 2"

@@ -52,7 +52,7 @@ test "a destination that differs is a failure, even with no write to name" {
 }
 
 test "a replay's count of writes has commas, but its turns and rounds don't" {
-  steps = plan.parse(plan.standard)
+  steps = plan.parse(plan.default_text)
   order = replay.parse("ssw".repeat(1000)) else []
   expect describe_replay(steps, replay.run(steps, order)).lines().last_items(2) == [
     "turn 3000 (round 1000): write -> dirty, writable in both stages",

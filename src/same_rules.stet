@@ -13,8 +13,8 @@ spec fn page_of(guest: Machine, at: Size, seen: u64) -> Page {
   Page {
     is_dirty: guest.dirty.has(at),
     is_waiting: guest.waiting.has(at),
-    is_open_in_stage_1: guest.tables.is_open_in_stage_1(at),
-    is_open_in_stage_2: guest.tables.writable_pages[at],
+    is_writable_in_stage_1: guest.tables.is_writable_in_stage_1(at),
+    is_writable_in_stage_2: guest.tables.writable_pages[at],
     was_read: bitmap.covers(at / bitmap.pages_per_word, seen, at),
     has_uncopied_write: guest.contents(at) is :written(_) and guest.is_stale(at),
   }
@@ -35,8 +35,9 @@ pub fn starts_alike(take layout: Layout, preloaded: Size, address: Address) -> M
 pub fn writes_alike(edit guest: Machine, address: Address, at: Size, seen: u64) {
   require guest.tables.layout.maps(address), guest.is_running(), at < guest.page_count()
   claim if at == guest.tables.layout.page_at(address) {
-    is_open_in_stage_1 = (old guest).tables.writable_addresses[address.writer][address.virtual_page]
-    before = Page { ..page_of(old guest, at, seen), is_open_in_stage_1 }
+    is_writable_in_stage_1 =
+      (old guest).tables.writable_addresses[address.writer][address.virtual_page]
+    before = Page { ..page_of(old guest, at, seen), is_writable_in_stage_1 }
     page_of(guest, at, seen) == before.after_write()
       and guest.contents(at) is :written(write)
       and write.route == before.route()

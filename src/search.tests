@@ -35,8 +35,8 @@ test "so does a generated plan" (begins_with_read: Bool, before_copy: Steps, aft
 }
 
 // Generated plans nearly always lose a write at once.
-test "so does the standard plan, with other steps among its own" (middle: Steps, end: Steps) {
-  [harvest, send] = plan.standard_steps else panic("the standard plan has two steps")
+test "so does the default plan, with other steps among its own" (middle: Steps, end: Steps) {
+  [harvest, send] = plan.default_steps else panic("the default plan has two steps")
   expect_the_right_answer([harvest] + middle + [send] + end)
 }
 

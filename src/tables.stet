@@ -29,7 +29,7 @@ pub fn Tables.new(take layout: Layout) -> Tables {
 }
 
 // Whether stage 1 allows a write to the page through any address at all.
-pub spec fn Tables.is_open_in_stage_1(self, page: Size) -> Bool {
+pub spec fn Tables.is_writable_in_stage_1(self, page: Size) -> Bool {
   any writer in 0..@writable_addresses.size {
     any virtual_page in 0..@writable_addresses[writer].size {
       @writable_addresses[writer][virtual_page] and @layout.stage_1[writer][virtual_page] == page
@@ -37,15 +37,15 @@ pub spec fn Tables.is_open_in_stage_1(self, page: Size) -> Bool {
   }
 }
 
-pub spec fn Tables.is_open(self, page: Size) -> Bool {
-  @is_open_in_stage_1(page) or page < @writable_pages.size and @writable_pages[page]
+pub spec fn Tables.is_writable(self, page: Size) -> Bool {
+  @is_writable_in_stage_1(page) or page < @writable_pages.size and @writable_pages[page]
 }
 
-// Walks both stages for a write, and opens whichever entries stand in its way.
+// Walks both stages for a write, and makes writable whichever entries stand in its way.
 pub fn Tables.walk(edit self, address: Address) -> Route {
   require @layout.maps(address)
   claim @layout == old @layout
-  claim if not (old self).is_open(@layout.page_at(address)) { result is :trapped }
+  claim if not (old self).is_writable(@layout.page_at(address)) { result is :trapped }
 
   // It doesn't trap if either stage allows the write, or every plan that protects one would pass.
   claim (result is :cached) == (old @writable_addresses)[address.writer][address.virtual_page]
@@ -56,7 +56,7 @@ pub fn Tables.walk(edit self, address: Address) -> Route {
 
   claim @writable_addresses[address.writer][address.virtual_page]
   claim every page: Size {
-    if page != @layout.page_at(address) and @is_open(page) { (old self).is_open(page) }
+    if page != @layout.page_at(address) and @is_writable(page) { (old self).is_writable(page) }
   }
 
   if @writable_addresses[address.writer][address.virtual_page] { return :cached }
@@ -73,7 +73,7 @@ pub fn Tables.protect_stage_1(edit self, page: Size) {
   require page < @layout.page_count()
   claim @layout == old @layout and @writable_pages == old @writable_pages
   claim every other: Size {
-    @is_open_in_stage_1(other) == (other != page and (old self).is_open_in_stage_1(other))
+    @is_writable_in_stage_1(other) == (other != page and (old self).is_writable_in_stage_1(other))
   }
 
   for index, address in @layout.addresses[page] {
