@@ -16,13 +16,13 @@ fn Machine.stale_pages(self) -> List<Size> {
 }
 
 // A guest of 66 pages, so that the bitmap's second word is only partly used.
-fn fresh(preloaded: Size = 0) -> Machine {
+fn fresh(preloaded: Size) -> Machine {
   var rng = random.new(1)
   Machine.new(Layout.new(66, [[3, 64, 5]], edit rng), preloaded)
 }
 
 fn after_first_round() -> Machine {
-  var machine = fresh()
+  var machine = fresh(preloaded: 0)
   machine.begin_round()
   for word in 0..2 { harvest_in_one_step(edit machine, word) }
   machine.copy_waiting()
@@ -30,7 +30,7 @@ fn after_first_round() -> Machine {
 }
 
 test "every page starts out dirty" {
-  var machine = fresh()
+  var machine = fresh(preloaded: 0)
   expect machine.dirty.words == [u64.max_value(), 3]
   expect machine.stale_pages().size == 66 and machine.remaining_count() == 66
   expect machine.finish() == 66

@@ -135,8 +135,8 @@ fn migrate_and_report(workload: Workload, steps: [Step], limits: Limits) -> u8 {
   // The report is of that run and of one audit, which is made after it.
   claim Machine.audit.calls.size <= 1
   claim before Machine.audit(_) { migration.run returned _ }
-  claim before report.describe(preloaded, sent, shown_limits, audit) {
-    preloaded == workload.preloaded
+  claim before report.describe(shown_workload, shown_limits, sent, audit) {
+    shown_workload == workload
       and migration.run(_, _, shown_limits) returned sent
       and Machine.audit returned audit
   }
@@ -159,7 +159,7 @@ fn migrate_and_report(workload: Workload, steps: [Step], limits: Limits) -> u8 {
 
   print_with_warning(
     steps,
-    report.describe(workload.preloaded, sent, limits, audit),
+    report.describe(workload, limits, sent, audit),
     has_passed: audit.is_clean(),
   )
 }

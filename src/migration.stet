@@ -23,7 +23,7 @@ pub shared port Guest = Machine {
 
 pub data Workload {
   pages: Size,
-  preloaded: Size = 0,  // How many of the first pages the destination begins with
+  preloaded: Size,  // How many of the first pages the destination begins with
   writers: Size,
   working_set: Size,
   write_rate: Size,

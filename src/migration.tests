@@ -3,7 +3,7 @@ import ./plan { default_steps }
 
 // Few addresses and many writes, so that the tasks often meet on one page.
 fn busy(seed: Int) -> Workload {
-  Workload { pages: 66, writers: 3, working_set: 4, write_rate: 120, seed }
+  Workload { pages: 66, preloaded: 0, writers: 3, working_set: 4, write_rate: 120, seed }
 }
 
 const four_rounds = Limits { pause_at: 0, max_rounds: 4 }

@@ -83,7 +83,7 @@ fn apply(edit guest: Machine, move: Move) {
 
 fn after_first_round() -> Machine {
   var rng = random.new(1)
-  var guest = Machine.new(Layout.new(65, [[0, 63], [63, 64]], edit rng))
+  var guest = Machine.new(Layout.new(65, [[0, 63], [63, 64]], edit rng), preloaded: 0)
   for word in 0..2 { migration.harvest_in_one_step(edit guest, word) }
   for page in 0..65 { guest.copy_page(page) }
   guest

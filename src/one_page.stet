@@ -5,7 +5,7 @@ part same_rules
 import ./plan { Action, Step }
 import ./tables { Route }
 
-// A page starts out dirty and writable, unless it's preloaded.
+// In a replay or a search, the page starts out dirty and writable.
 pub data Page {
   is_dirty: Bool = true,
   is_waiting: Bool = false,
@@ -13,13 +13,6 @@ pub data Page {
   is_writable_in_stage_2: Bool = true,
   was_read: Bool = false,  // Whether this round has read its bit, and so protects it
   has_uncopied_write: Bool = false,
-}
-
-// A search never starts from this. src/preloaded.tests checks that it doesn't need to.
-pub const preloaded_page = Page {
-  is_dirty: false,
-  is_writable_in_stage_1: false,
-  is_writable_in_stage_2: false,
 }
 
 // Whether it holds a write that nothing is going to copy.

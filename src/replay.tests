@@ -17,7 +17,7 @@ test "an order is read as it's written" (first: Turn, rest: List<Turn>) {
 // that it took, and the first escape.
 fn on_the_machine(steps: [Step], order: [Turn]) -> (List<Size>, ReplayEscape?) {
   var rng = random.new(1)
-  var guest = Machine.new(Layout.new(1, [[0]], edit rng)), seen: u64 = 0
+  var guest = Machine.new(Layout.new(1, [[0]], edit rng), preloaded: 0), seen: u64 = 0
   var rounds = List<Size>(), write_turns = List<Size>()
   for index, turn in order {
     steps_taken = index - write_turns.size

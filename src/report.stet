@@ -1,6 +1,6 @@
 // Puts a finished run, replay or search into words.
 import ./machine { Audit, Cause, Write }
-import ./migration { Limits, Sent }
+import ./migration { Limits, Sent, Workload }
 import ./one_page { Page }
 import ./plan { Step }
 import ./replay { Replay }
@@ -11,11 +11,14 @@ const kib_per_page = 4
 pub const safe_plan = "safe: no order of turns lets a write escape\n"
 pub const warning = "warning: this plan can lose a write, as --search shows\n"
 
-pub fn describe(preloaded: Size, sent: Sent, limits: Limits, audit: Audit) -> Text {
+pub fn describe(workload: Workload, limits: Limits, sent: Sent, audit: Audit) -> Text {
   claim result.ends_with(describe_audit(audit))
 
   var text = ""
-  if preloaded > 0 { text.add("preloaded: {pages_with_size(preloaded)}\n") }
+  if workload.preloaded > 0 {
+    text.add("preloaded: {pages_with_size(workload.preloaded)}\n")
+  }
+
   for index, count in sent.rounds { text.add("round {index + 1}: {pages(count)}\n") }
 
   text.add("final pause: {pages_with_size(sent.final_pause)}")

@@ -11,8 +11,17 @@ test "a pause is only said to be forced if it's larger than the one that was ask
   )
 
   // The limit on rounds has been reached in all three.
-  report =
-    describe(0, Sent { rounds: [900], final_pause }, Limits { pause_at: 300, max_rounds: 1 }, clean)
+  limits = Limits { pause_at: 300, max_rounds: 1 }
+  workload = Workload {
+    pages: 900,
+    preloaded: 0,
+    writers: 1,
+    working_set: 400,
+    write_rate: 90,
+    seed: 1,
+  }
+
+  report = describe(workload, limits, Sent { rounds: [900], final_pause }, clean)
   expect report.lines() == [
     "round 1: 900 pages",
     line,

@@ -20,6 +20,14 @@ spec fn page_of(guest: Machine, at: Size, seen: u64) -> Page {
   }
 }
 
+// How a preloaded page starts out. A search never starts from this, and src/preloaded.tests checks
+// that it doesn't need to.
+pub const preloaded_page = Page {
+  is_dirty: false,
+  is_writable_in_stage_1: false,
+  is_writable_in_stage_2: false,
+}
+
 pub fn starts_alike(take layout: Layout, preloaded: Size, address: Address) -> Machine {
   require layout.maps(address), preloaded <= layout.page_count()
   claim {

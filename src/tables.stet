@@ -19,12 +19,13 @@ pub type Tables {
   claim @writable_addresses.size == @layout.stage_1.size
   claim every writer, row in @writable_addresses { row.size == @layout.stage_1[writer].size }
 
-// The guest was running before the migration began, so everything starts out writable.
-pub fn Tables.new(take layout: Layout) -> Tables {
+// The first `protected_count` pages start out protected in both stages. The rest are writable in
+// both, since the guest was running before the migration began.
+pub fn Tables.new(take layout: Layout, protected_count: Size) -> Tables {
   claim result.layout == old layout
 
-  writable_addresses = layout.stage_1.map(row => List.filled(row.size, true))
-  writable_pages = List.filled(layout.page_count(), true)
+  writable_addresses = layout.stage_1.map(row => row.map(page => page >= protected_count))
+  writable_pages = List.filled_by(layout.page_count(), page => page >= protected_count)
   Tables { layout, writable_addresses, writable_pages }
 }
 

@@ -6,13 +6,19 @@ const neighbor = Address { writer: 0, virtual_page: 2 }
 const other_writer = Address { writer: 1, virtual_page: 0 }
 
 // `neighbor` leads to page 1, and the other addresses to page 0.
-fn sample() -> Tables {
+fn sample(protected_count: Size) -> Tables {
   var rng = random.new(1)
-  Tables.new(Layout.new(2, [[0, 0, 1], [0]], edit rng))
+  Tables.new(Layout.new(2, [[0, 0, 1], [0]], edit rng), protected_count)
+}
+
+test "the first pages start out protected in both stages, and the rest writable" {
+  tables = sample(protected_count: 1)
+  expect tables.writable_addresses == [[false, false, true], [false]]
+  expect tables.writable_pages == [false, true]
 }
 
 test "a page that's protected in both stages traps once, at any of its addresses" {
-  var tables = sample()
+  var tables = sample(protected_count: 0)
   tables.protect_stage_1(0)
   tables.protect_stage_2(0)
 
@@ -23,7 +29,7 @@ test "a page that's protected in both stages traps once, at any of its addresses
 }
 
 test "after a trap, the page's other addresses are refilled without one" {
-  var tables = sample()
+  var tables = sample(protected_count: 0)
   tables.protect_stage_1(0)
   tables.protect_stage_2(0)
 
@@ -33,13 +39,13 @@ test "after a trap, the page's other addresses are refilled without one" {
 }
 
 test "protecting only stage 1 doesn't make a write trap" {
-  var tables = sample()
+  var tables = sample(protected_count: 0)
   tables.protect_stage_1(0)
   expect tables.walk(first) == :refilled
 }
 
 test "protecting only stage 2 doesn't make a write trap" {
-  var tables = sample()
+  var tables = sample(protected_count: 0)
   tables.protect_stage_2(0)
   expect tables.walk(first) == :cached
 }
