@@ -2,123 +2,60 @@
 import cli
 import io
 import tasks
+import ./command_line { Job }
 import ./machine { Machine }
-import ./migration { Guest, Limits, RoundCount, Workload }
+import ./migration { Guest, Limits, Workload }
 import ./plan { Step }
 import ./replay { Turn }
 import ./report
 import ./search
 
-// A 52-bit address space, the largest that x86-64 or Arm has, holds 2^40 pages of 4 KiB.
-type PageCount = Int where 1 <= it <= 1 << 40
-
-// Simulates a pre-copy migration, and checks that its dirty page tracking loses no write.
-data Options {
-  // each round's steps, from harvest, read, clear, protect1, protect2 and copy
-  plan: Text = plan.default_text,
-  pages: PageCount = 1024,      // pages of guest memory
-  preloaded: Size = 0,          // the destination begins with the first N pages
-  writers: Size = 4,            // writer tasks in the guest
-  working_set: PageCount = 64,  // virtual pages that each writer uses
-  write_rate: Size = 40,        // the guest's writes for every 100 turns of the migration
-  pause_at: Size = 16,          // pause the guest once no more than N pages remain
-  max_rounds: RoundCount = 30,  // pause it anyway after N rounds
-  seed: Int = 1,                // chooses the page tables, the writes and the order of turns
-  // follow one page through ORDER, in which s takes the plan's next step and w writes the page
-  turns: Text? = none,
-  search: Bool = false,  // try every order of turns, and show the shortest that loses a write
-}
-  where turns is none or not search, "--turns can't be used along with --search",
-    preloaded <= pages, "--preloaded can't be more than --pages"
-
-Options is cli.Cli { plan as "--plan STEPS", turns as "--turns ORDER" }
-
-claim Options {}.plan == plan.default_text
-
 fn main() -> u8 {
-  // The run is the one that the options ask for.
-  claim before migrate_and_report(workload, steps, limits) {
-    any cli.read<Options>(_) returned options {
-      Options {
-        pages,
-        preloaded,
-        writers,
-        working_set,
-        write_rate,
-        pause_at,
-        max_rounds,
-        seed,
-        ..,
-      } = options
+  // It does the job that the command line asks for, and nothing else touches a guest.
+  claim before carry_out(job) { command_line.read returned job }
+  claim command_line.read.calls.size == 1 and carry_out.calls.size <= 1
+  claim never uses Guest except [carry_out]
 
-      plan.parse(options.plan) returned steps
-        and not options.search
-        and options.turns is none
-        and workload == Workload { pages, preloaded, writers, working_set, write_rate, seed }
-        and limits == Limits { pause_at, max_rounds }
-    }
-  }
+  // The exit code is the job's, unless there's no job or it's stopped.
+  claim (command_line.read failed and cli.report returned result)
+    or carry_out returned result
+    or result is 101 | 102
 
-  // So is a search or a replay.
-  claim before search_and_report(steps) {
-    any cli.read<Options>(_) returned options {
-      options.search and plan.parse(options.plan) returned steps
-    }
-  }
-
-  claim before replay_and_report(steps, order) {
-    any cli.read<Options>(_) returned options {
-      is_given =
-        options.turns is some(letters) and replay.parse(letters) is some(turns) and turns == order
-      plan.parse(options.plan) returned steps and (options.search or is_given)
-    }
-  }
-
-  claim migrate_and_report.calls.size <= 1
-  claim never uses Guest except [migrate_and_report]
-
-  // Only --help or a run, replay or search that passed gives 0. Such a run does, unless it's
-  // stopped as it ends.
-  claim if result == 0 {
-    cli.report returned 0
-      or migrate_and_report returned 0
-      or replay_and_report returned 0
-      or search_and_report returned 0
-  }
-
-  claim if migrate_and_report returned 0 { result is 0 | 101 | 102 }
-
-  options = cli.read<Options>("harvester") catch e { return cli.report(e) }
-  steps = plan.parse(options.plan) catch problem {
-    return cli.report(cli.invalid("harvester", "--plan {problem.message}"))
-  }
-
-  var order: List<Turn>? = none
-  if options.turns is some(letters) {
-    order = replay.parse(letters)
-      else return cli.report(cli.invalid("harvester", "--turns must be one or more of s and w"))
-  }
-
-  Options { pages, preloaded, writers, working_set, write_rate, pause_at, max_rounds, seed, .. } =
-    options
-  workload = Workload { pages, preloaded, writers, working_set, write_rate, seed }
-  limits = Limits { pause_at, max_rounds }
+  job = command_line.read() catch e { return cli.report(e) }
 
   // The memory limit only applies inside an isolated call. Main itself could take all there is.
-  tasks.isolated(() => {
-    if options.search {
-      search_and_report(steps)
-    } else if order is some(turns) {
-      replay_and_report(steps, turns)
-    } else {
-      migrate_and_report(workload, steps, limits)
-    }
-  }) catch stop {
-    if stop.reason is :memory {
-      io.report(102, "harvester: the run doesn't fit in memory")
-    } else {
-      io.report(101, "harvester: {stop}")
-    }
+  tasks.isolated(() => carry_out(job)) catch stop { report_stop(stop) }
+}
+
+fn report_stop(stop: tasks.StopReport) -> u8 {
+  if stop.reason is :memory {
+    io.report(102, "harvester: the run doesn't fit in memory")
+  } else {
+    io.report(101, "harvester: {stop}")
+  }
+}
+
+// Returns the exit code.
+fn carry_out(job: Job) -> u8 {
+  // It makes the one run, replay or search that the job asks for, and passes on its exit code.
+  claim before migrate_and_report(workload, steps, limits) {
+    steps == job.steps and job.mode == :run(workload, limits)
+  }
+
+  claim before replay_and_report(steps, order) { steps == job.steps and job.mode == :replay(order) }
+  claim before search_and_report(steps) { steps == job.steps and job.mode is :search }
+  claim migrate_and_report.calls.size <= 1
+  claim never uses Guest except [migrate_and_report]
+  claim match job.mode {
+    :run(_, _) => migrate_and_report returned result
+    :replay(_) => replay_and_report returned result
+    :search => search_and_report returned result
+  }
+
+  match job.mode {
+    :run(workload, limits) => migrate_and_report(workload, job.steps, limits)
+    :replay(order) => replay_and_report(job.steps, order)
+    :search => search_and_report(job.steps)
   }
 }
 
@@ -195,7 +132,7 @@ fn search_and_report(steps: [Step]) -> u8 {
   claim (result == 0) == (io.write_stdout returned _ and not search.can_lose_a_write(steps))
 
   order = search.shortest_escape(steps) else return print_report(report.safe_plan, has_passed: true)
-  replay_and_report(steps, order)
+  print_report(report.describe_replay(steps, replay.run(steps, order)), has_passed: false)
 }
 
 // A report ends with the warning just if it says `ok` and a search would fail its plan.
