@@ -1,13 +1,9 @@
 // Reads and checks the options, and says what job they ask for.
 import cli
+import ./job { Job, Mode }
 import ./migration { Limits, RoundCount, Workload }
-import ./plan { Step }
-import ./replay { Turn }
-
-// A plan, and what to do with it.
-pub data Job { steps: List<Step>, mode: Mode }
-
-pub type Mode = run(Workload, Limits) | replay(List<Turn>) | search
+import ./plan
+import ./replay
 
 // A 52-bit address space, the largest that x86-64 or Arm has, holds 2^40 pages of 4 KiB.
 type PageCount = Int where 1 <= it <= 1 << 40

@@ -1,6 +1,7 @@
 // These tests run the real main on a simulated machine.
 import server/scenarios { CommandResult, run_command }
 import ./plain_search
+import ./plan
 
 fn with_tool(scene: fn()) { scenarios.run(main, autostart: false, scene) }
 
