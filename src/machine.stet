@@ -1,5 +1,10 @@
-// The guest, its dirty log and the destination. Each method is one step of a writer or of the
-// migration, and other tasks may run between any two of them.
+// The guest, its dirty log and the destination.
+//
+// In this file, each method that changes the machine is a whole step of a writer or of the
+// migration, and other tasks may run between any two of them. Those in actions.stet are the parts
+// that a plan joins into its own steps.
+part actions, audit, machine_specs
+
 import ./bitmap { Bitmap }
 import ./layout { Address, Layout }
 import ./plan { Action }
@@ -18,16 +23,6 @@ pub data Escape { write: Write, cause: Cause }
 pub type Cause =
   | not_trapped  // It landed on a clean page that was still writable.
   | bit_wiped    // Its page's bit was cleared, and the page wasn't waiting.
-
-// What a run did to the guest's writes.
-pub data Audit {
-  write_count: Size,
-  first_escape: Escape?,
-  stale_count: Size,   // Pages in which the destination differs from the guest
-  first_lost: Write?,  // The earliest of the writes that those pages hold
-}
-
-pub fn Audit.is_clean(self) -> Bool { @first_escape is none and @stale_count == 0 }
 
 pub type Machine {
   pub readonly tables: Tables,
@@ -94,40 +89,6 @@ pub type Machine {
       and is_past(@destination[page], page, @write_count)
   }
 
-spec fn is_past(contents: Contents, page: Int, write_count: Int) -> Bool {
-  if contents is :written(write) {
-    write.page == page and write.number <= write_count
-  } else {
-    true
-  }
-}
-
-// What the default plan keeps true between its steps: nothing has escaped, every page that the
-// destination lacks is going to be copied, and a write to any clean page would trap.
-pub spec fn Machine.tracks_every_write(self) -> Bool {
-  @first_escape is none
-    and (every page in 0..@page_count() {
-      if @is_stale(page) { @is_remaining(page) }
-    })
-    and (every page in 0..@page_count() {
-      if @tables.is_writable(page) { @dirty.has(page) }
-    })
-}
-
-// Whether the destination equals the guest. It doesn't ask `is_stale`, as the audit does, so that a
-// slip there can't change both.
-spec fn Machine.has_arrived(self) -> Bool {
-  every page, frame in @tables.layout.frames { @destination[page] == @memory[frame] }
-}
-
-// Whether the guest holds this write, the destination doesn't, and nothing is going to copy it.
-pub spec fn Machine.has_escaped(self, write: Write) -> Bool {
-  write.page < @page_count()
-    and @contents(write.page) == :written(write)
-    and @is_stale(write.page)
-    and not @is_remaining(write.page)
-}
-
 // The destination begins with the first `preloaded` pages. The rest start out dirty, so that the
 // first round sends them.
 pub fn Machine.new(take layout: Layout, preloaded: Size) -> Machine {
@@ -189,6 +150,12 @@ pub fn Machine.remaining_count(self) -> Int {
   count
 }
 
+pub fn Machine.waiting_pages(self, word: Size) -> List<Size> {
+  require word < @word_count()
+
+  bitmap.pages_of(word, @waiting.words[word])
+}
+
 pub fn Machine.begin_round(edit self) {
   claim @round == old @round + 1
 
@@ -233,112 +200,6 @@ pub fn Machine.write(edit self, address: Address) {
   if @first_escape is none and not is_remaining {
     @first_escape = Escape { write, cause: :not_trapped }
   }
-}
-
-// Reads and clears a word of the dirty bitmap. Its pages now wait to be copied.
-pub fn Machine.harvest(edit self, word: Size) -> u64 {
-  require word < @word_count()
-  claim result == old @dirty.words[word] and @dirty.words[word] == 0
-  claim every page: Size { @is_remaining(page) == (old self).is_remaining(page) }
-
-  bits = @dirty.harvest(word)
-  @waiting.add_word(word, bits)
-  bits
-}
-
-// The first half of a harvest, for a hypervisor that has no atomic exchange.
-pub fn Machine.read(edit self, word: Size) -> u64 {
-  require word < @word_count()
-
-  bits = @dirty.words[word]
-  @waiting.add_word(word, bits)
-  bits
-}
-
-// The second half. It also clears any bit that was set after the word was read.
-pub fn Machine.clear(edit self, word: Size) {
-  require word < @word_count()
-
-  if @first_escape is none and @unread_write(word) is some(write) {
-    @first_escape = Escape { write, cause: :bit_wiped }
-  }
-
-  _ = @dirty.harvest(word)
-}
-
-// Finds a write that nothing but its bit in this word would get copied.
-fn Machine.unread_write(self, word: Size) -> Write? {
-  require word < @word_count()
-
-  for page in bitmap.pages_of(word, @dirty.words[word]) {
-    if @contents(page) is :written(write) and @is_stale(page) and not @waiting.has(page) {
-      return write
-    }
-  }
-
-  none
-}
-
-// Protects the pages that `bits` stands for, as the value of the word at `word`.
-pub fn Machine.protect_stage_1(edit self, word: Size, bits: u64) {
-  claim identical(self, Machine { ..old self, tables: @tables })
-  claim @tables.layout == old @tables.layout
-    and @tables.writable_pages == old @tables.writable_pages
-  claim every page: Size {
-    @tables.is_writable_in_stage_1(page)
-      == (not bitmap.covers(word, bits, page) and (old @tables).is_writable_in_stage_1(page))
-  }
-
-  pages = bitmap.pages_of(word, bits)
-  for index, page in pages {
-    invariant every other: Size {
-      @tables.is_writable_in_stage_1(other)
-        == (not pages[..index].has(other) and (old @tables).is_writable_in_stage_1(other))
-    }
-
-    @tables.protect_stage_1(page)
-  }
-}
-
-pub fn Machine.protect_stage_2(edit self, word: Size, bits: u64) {
-  claim identical(self, Machine { ..old self, tables: @tables })
-  claim @tables.layout == old @tables.layout
-    and @tables.writable_addresses == old @tables.writable_addresses
-  claim every page, is_writable in @tables.writable_pages {
-    is_writable == (not bitmap.covers(word, bits, page) and (old @tables.writable_pages)[page])
-  }
-
-  pages = bitmap.pages_of(word, bits)
-  for index, page in pages {
-    invariant every other, is_writable in @tables.writable_pages {
-      is_writable == (not pages[..index].has(other) and (old @tables.writable_pages)[other])
-    }
-
-    @tables.protect_stage_2(page)
-  }
-}
-
-// Takes one of a plan's actions on a word. `seen` is the bits that the round has read from it,
-// which are the pages to protect. Returns those, along with any bits that this action read.
-pub fn Machine.act(edit self, action: Action, word: Size, seen: u64) -> u64 {
-  require word < @word_count()
-  claim result == if action is :harvest | :read { seen | old @dirty.words[word] } else { seen }
-
-  match action {
-    :harvest => return seen | @harvest(word)
-    :read => return seen | @read(word)
-    :clear => @clear(word)
-    :protect1 => @protect_stage_1(word, seen)
-    :protect2 => @protect_stage_2(word, seen)
-  }
-
-  seen
-}
-
-pub fn Machine.waiting_pages(self, word: Size) -> List<Size> {
-  require word < @word_count()
-
-  bitmap.pages_of(word, @waiting.words[word])
 }
 
 pub fn Machine.copy_page(edit self, page: Size) {
@@ -387,35 +248,4 @@ pub fn Machine.finish(edit self) -> Size {
   }
 
   sent
-}
-
-// Compares the destination with the guest, page by page.
-pub fn Machine.audit(self) -> Audit {
-  claim result.first_escape == @first_escape and result.write_count == @write_count
-  claim result.stale_count == range_list(0, @page_count()).count(page => @is_stale(page))
-  claim result.is_clean() == (@first_escape is none and @has_arrived())
-  claim if result.first_lost is some(write) {
-    write.page < @page_count()
-      and @contents(write.page) == :written(write)
-      and @is_stale(write.page)
-  }
-
-  // If any write is lost then one is named, and no page that differs holds an earlier one.
-  claim every page in 0..@page_count() {
-    if @is_stale(page) and @contents(page) is :written(write) {
-      result.first_lost is some(named) and named.number <= write.number
-    }
-  }
-
-  var stale_count: Size = 0, first_lost: Write? = none
-  for page in 0..@page_count() {
-    if not @is_stale(page) { continue }
-    stale_count += 1
-
-    :written(write) = @contents(page) else continue
-    if first_lost is some(earlier) and earlier.number < write.number { continue }
-    first_lost = write
-  }
-
-  Audit { write_count: @write_count, first_escape: @first_escape, stale_count, first_lost }
 }
