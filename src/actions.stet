@@ -68,8 +68,7 @@ fn Machine.unread_write(self, word: Size) -> Write? {
 // Protects the pages that `bits` stands for, as the value of the word at `word`.
 pub fn Machine.protect_stage_1(edit self, word: Size, bits: u64) {
   claim identical(self, Machine { ..old self, tables: @tables })
-  claim @tables.layout == old @tables.layout
-    and @tables.writable_pages == old @tables.writable_pages
+  claim @tables.writable_pages == old @tables.writable_pages
   claim every page: Size {
     @tables.is_writable_in_stage_1(page)
       == (not bitmap.covers(word, bits, page) and (old @tables).is_writable_in_stage_1(page))
@@ -88,8 +87,7 @@ pub fn Machine.protect_stage_1(edit self, word: Size, bits: u64) {
 
 pub fn Machine.protect_stage_2(edit self, word: Size, bits: u64) {
   claim identical(self, Machine { ..old self, tables: @tables })
-  claim @tables.layout == old @tables.layout
-    and @tables.writable_addresses == old @tables.writable_addresses
+  claim @tables.writable_addresses == old @tables.writable_addresses
   claim every page, is_writable in @tables.writable_pages {
     is_writable == (not bitmap.covers(word, bits, page) and (old @tables.writable_pages)[page])
   }

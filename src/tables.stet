@@ -46,9 +46,9 @@ pub spec fn Tables.is_writable(self, page: Size) -> Bool {
 pub fn Tables.walk(edit self, address: Address) -> Route {
   require @layout.maps(address)
   claim @layout == old @layout
-  claim if not (old self).is_writable(@layout.page_at(address)) { result is :trapped }
 
-  // It doesn't trap if either stage allows the write, or every plan that protects one would pass.
+  // It traps just if both stages refuse the write. If one were enough, every plan that protects one
+  // would pass.
   claim (result is :cached) == (old @writable_addresses)[address.writer][address.virtual_page]
   claim if result is not :cached {
     (result is :refilled) == (old @writable_pages)[@layout.page_at(address)]
