@@ -1,15 +1,10 @@
 import random
 import ./migration { harvest_in_one_step }
+import ./sample_machines { after_first_round, copy_waiting }
 
 const to_page_3 = Address { writer: 0, virtual_page: 0 }
 const to_page_64 = Address { writer: 0, virtual_page: 1 }
 const to_page_5 = Address { writer: 0, virtual_page: 2 }
-
-fn Machine.copy_waiting(edit self) {
-  for word in 0..@word_count() {
-    for page in @waiting_pages(word) { @copy_page(page) }
-  }
-}
 
 fn Machine.stale_pages(self) -> List<Size> {
   List.filled_by(@page_count(), page => Size(page)).filter(page => @is_stale(page))
@@ -19,14 +14,6 @@ fn Machine.stale_pages(self) -> List<Size> {
 fn fresh(preloaded: Size) -> Machine {
   var rng = random.new(1)
   Machine.new(Layout.new(66, [[3, 64, 5]], edit rng), preloaded)
-}
-
-fn after_first_round() -> Machine {
-  var machine = fresh(preloaded: 0)
-  machine.begin_round()
-  for word in 0..2 { harvest_in_one_step(edit machine, word) }
-  machine.copy_waiting()
-  machine
 }
 
 test "every page starts out dirty" {
@@ -60,7 +47,7 @@ test "the first write to a preloaded page traps, and one to the next page doesn'
 }
 
 test "the final copy sends just the pages that were written since their last copy" {
-  var machine = after_first_round()
+  var machine = after_first_round(fresh(preloaded: 0))
   expect machine.stale_pages().is_empty() and machine.remaining_count() == 0
 
   machine.write(to_page_64)
@@ -73,7 +60,7 @@ test "the final copy sends just the pages that were written since their last cop
 }
 
 test "a page that's both dirty and waiting counts once" {
-  var machine = after_first_round()
+  var machine = after_first_round(fresh(preloaded: 0))
   machine.write(to_page_3)
   harvest_in_one_step(edit machine, 0)
   machine.write(to_page_3)
@@ -85,11 +72,11 @@ test "a page that's both dirty and waiting counts once" {
 
 // Page 3 has been harvested and copied in round 2, but not protected.
 fn with_page_3_left_writable() -> Machine {
-  var machine = after_first_round()
+  var machine = after_first_round(fresh(preloaded: 0))
   machine.write(to_page_3)
   machine.begin_round()
   _ = machine.harvest(0)
-  machine.copy_waiting()
+  copy_waiting(edit machine)
   machine
 }
 
@@ -121,7 +108,7 @@ test "an escape still counts if a later write gets its page copied" {
 }
 
 test "a write that doesn't trap doesn't escape while its page is waiting" {
-  var machine = after_first_round()
+  var machine = after_first_round(fresh(preloaded: 0))
   machine.write(to_page_3)
   _ = machine.harvest(0)
   machine.write(to_page_3)
@@ -130,7 +117,7 @@ test "a write that doesn't trap doesn't escape while its page is waiting" {
 }
 
 test "a write between reading a word and clearing it is named" {
-  var machine = after_first_round()
+  var machine = after_first_round(fresh(preloaded: 0))
   machine.write(to_page_3)
   expect machine.read(0) == 1 << 3
   machine.write(to_page_5)
@@ -143,7 +130,7 @@ test "a write between reading a word and clearing it is named" {
 }
 
 test "of several lost writes, the audit names the earliest" {
-  var machine = after_first_round()
+  var machine = after_first_round(fresh(preloaded: 0))
   for address in [to_page_5, to_page_64, to_page_3] { machine.write(address) }
   for word in 0..2 { machine.clear(word) }
   expect machine.finish() == 0

@@ -2,7 +2,7 @@
 import random
 import ./layout { Address, Layout }
 import ./machine { Machine }
-import ./migration
+import ./sample_machines { after_first_round }
 
 // Pages 0 and 63 share the bitmap's first word, and two writers share page 63.
 table Target   | writer: Size | virtual_page: Size | page: Size {
@@ -81,18 +81,13 @@ fn apply(edit guest: Machine, move: Move) {
   }
 }
 
-fn after_first_round() -> Machine {
-  var rng = random.new(1)
-  var guest = Machine.new(Layout.new(65, [[0, 63], [63, 64]], edit rng), preloaded: 0)
-  for word in 0..2 { migration.harvest_in_one_step(edit guest, word) }
-  for page in 0..65 { guest.copy_page(page) }
-  guest
-}
-
 test "the machine notices just the escapes that the model does, at the same step" (
   moves: List<Move>,
 ) {
-  var guest = after_first_round(), model = Model {}, has_escaped = false
+  var rng = random.new(1)
+  layout = Layout.new(65, [[0, 63], [63, 64]], edit rng)
+  var guest = after_first_round(Machine.new(layout, preloaded: 0))
+  var model = Model {}, has_escaped = false
   for move in moves {
     apply(edit guest, move)
     model.apply(move)

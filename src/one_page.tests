@@ -1,11 +1,7 @@
-import random
-import ./layout { Address, Layout }
-import ./machine { Machine }
+import ./sample_machines { OnePageMachine }
 
-const address = Address { writer: 0, virtual_page: 0 }
-
-// What a machine of one page holds. `seen` is the bits that the round has read.
-fn only_page(guest: Machine, seen: u64) -> Page {
+fn only_page(real: OnePageMachine) -> Page {
+  OnePageMachine { guest, seen } = real
   Page {
     is_dirty: guest.dirty.has(0),
     is_waiting: guest.waiting.has(0),
@@ -19,30 +15,27 @@ fn only_page(guest: Machine, seen: u64) -> Page {
 type Move = write | begin_round | take_step(Step)
 
 test "a page goes through the same states as a machine of one page" (moves: List<Move>) {
-  var rng = random.new(1)
-  var guest = Machine.new(Layout.new(1, [[0]], edit rng), preloaded: 0), seen: u64 = 0
-  var page = Page {}, has_escaped = false
+  var real = OnePageMachine(), page = Page {}, has_escaped = false
   for move in moves {
     match move {
       :write => {
-        guest.write(address)
-        expect guest.contents(0) is :written(write) and write.route == page.route()
+        real.write()
+        expect real.guest.contents(0) is :written(write) and write.route == page.route()
         page = page.after_write()
       }
-      :begin_round => (seen, page) = (0, page.in_new_round())
+      :begin_round => {
+        real.begin_round()
+        page = page.in_new_round()
+      }
       :take_step(step) => {
-        match step {
-          :each_word(actions) => for action in actions { seen = guest.act(action, 0, seen) }
-          :copy_pages => for waiting in guest.waiting_pages(0) { guest.copy_page(waiting) }
-        }
-
+        real.take_step(step)
         page = page.after_step(step)
       }
     }
 
     has_escaped = has_escaped or page.has_escape()
-    expect page == only_page(guest, seen)
-    expect has_escaped == (guest.first_escape is not none)
+    expect page == only_page(real)
+    expect has_escaped == (real.guest.first_escape is not none)
   }
 }
 

@@ -1,6 +1,5 @@
-import random
-import ./layout { Address, Layout }
-import ./machine { Machine }
+import ./machine { Escape }
+import ./sample_machines { OnePageMachine }
 
 expect parse("sws") == [Turn.step, Turn.write, Turn.step]
 
@@ -16,25 +15,20 @@ test "an order is read as it's written" (first: Turn, rest: List<Turn>) {
 // Takes the same turns on the machine that an ordinary run uses. Returns the round of each turn
 // that it took, and the first escape.
 fn on_the_machine(steps: [Step], order: [Turn]) -> (List<Size>, ReplayEscape?) {
-  var rng = random.new(1)
-  var guest = Machine.new(Layout.new(1, [[0]], edit rng), preloaded: 0), seen: u64 = 0
-  var rounds = List<Size>(), write_turns = List<Size>()
+  var real = OnePageMachine(), rounds = List<Size>(), write_turns = List<Size>()
   for index, turn in order {
     steps_taken = index - write_turns.size
     rounds.push(max((steps_taken + if turn is :step { 1 } else { 0 }).ceil_div(steps.size), 1))
 
     if turn is :write {
-      guest.write(Address { writer: 0, virtual_page: 0 })
+      real.write()
       write_turns.push(index + 1)
     } else {
-      if steps_taken % steps.size == 0 { seen = 0 }
-      match steps[steps_taken % steps.size] {
-        :each_word(actions) => for action in actions { seen = guest.act(action, 0, seen) }
-        :copy_pages => for page in guest.waiting_pages(0) { guest.copy_page(page) }
-      }
+      if steps_taken % steps.size == 0 { real.begin_round() }
+      real.take_step(steps[steps_taken % steps.size])
     }
 
-    machine.Escape { write, cause } = guest.first_escape else continue
+    Escape { write, cause } = real.guest.first_escape else continue
     return (rounds, ReplayEscape { turn: write_turns[write.number - 1], route: write.route, cause })
   }
 
