@@ -4,27 +4,10 @@
 // the page in states that one address never reaches. So this follows the set of all the states that
 // each kind of page can be in. There are only so many pairs of sets, so it covers every plan.
 import ./one_page { Page }
-import ./plan { Action }
-
-// The parts that plans are made of. Writers run between two steps, and not within one.
-type Part = action(Action) | end_of_step | copy_step | end_of_round
+import ./page_states { Part, after_part, after_spare_write, every_page_state, first_part, parts }
 
 // A set of states, with a bit for each.
 type States = u64
-
-fn page_numbered(number: Int) -> Page {
-  bits = List.filled_by(6, at => ((number >> at) & 1) == 1)
-  Page {
-    is_dirty: bits[0],
-    is_waiting: bits[1],
-    is_writable_in_stage_1: bits[2],
-    is_writable_in_stage_2: bits[3],
-    was_read: bits[4],
-    has_uncopied_write: bits[5],
-  }
-}
-
-pub const every_page_state = List.filled_by(64, page_numbered)
 
 fn just(page: Page) -> States {
   bits = [
@@ -59,28 +42,18 @@ fn has_escape(states: States) -> Bool {
   every_page_state.any(page => page.has_escape() and (states & just(page)) != 0)
 }
 
-// Adds the states that any number of writes lead to. A page with many addresses counts as writable
-// in stage 1 if any of them is, and the next write may still come through one that's protected.
+// Adds the states that any number of writes lead to.
 fn with_writes(states: States, has_spare_address: Bool) -> States {
   var more = states | after_each(states, page => page.after_write())
-  if has_spare_address {
-    more |= after_each(states, page => Page { ..page, is_writable_in_stage_1: false }.after_write())
-  }
+  if has_spare_address { more |= after_each(states, after_spare_write) }
 
   if more == states { states } else { with_writes(more, has_spare_address) }
 }
 
-fn after_part(states: States, part: Part, has_spare_address: Bool) -> States {
-  if part is :action(action) {
-    return after_each(states, page => page.after_step(:each_word([action])))
-  }
+fn after_part_and_writes(states: States, part: Part, has_spare_address: Bool) -> States {
+  if part is :action(_) { return after_each(states, page => after_part(page, part)) }
 
-  changed = after_each(with_writes(states, has_spare_address), page => match part {
-    :copy_step => page.after_step(:copy_pages)
-    :end_of_round => page.in_new_round()
-    else => page
-  })
-
+  changed = after_each(with_writes(states, has_spare_address), page => after_part(page, part))
   with_writes(changed, has_spare_address)
 }
 
@@ -89,10 +62,7 @@ fn after_part(states: States, part: Part, has_spare_address: Bool) -> States {
 data Pair { one: States, many: States, has_spare_address: Bool = false, is_round_1: Bool = true }
 
 test "many addresses only let a write escape under a plan that lets one address do so" {
-  parts = Action.all.map(action => Part.action(action)) + [:end_of_step, :copy_step, :end_of_round]
-
-  // A plan has to begin with `read` or `harvest`, which is a `read` and then a `clear`.
-  first = just(Page {}.after_step(:each_word([:read])))
+  first = just(after_part(Page {}, first_part))
   start = Pair { one: first, many: first }
   var to_visit: List<Pair> = [start], visited = Set.of([start])
   while to_visit.pop() is some(pair) {
@@ -102,8 +72,8 @@ test "many addresses only let a write escape under a plan that lets one address 
     for part in parts {
       has_spare_address = pair.has_spare_address or (pair.is_round_1 and part == :action(:protect1))
       next = Pair {
-        one: after_part(pair.one, part, has_spare_address: false),
-        many: after_part(pair.many, part, has_spare_address),
+        one: after_part_and_writes(pair.one, part, has_spare_address: false),
+        many: after_part_and_writes(pair.many, part, has_spare_address),
         has_spare_address,
         is_round_1: pair.is_round_1 and part is not :end_of_round,
       }
