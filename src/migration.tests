@@ -35,32 +35,29 @@ fn clean_pages_are_protected() -> Bool {
   true
 }
 
-test "in any order of turns, no write is missed and the destination ends up equal" (seed: Int) {
-  workload = Workload { ..busy(seed), pages: each(5, 66) }
+fn expect_no_write_to_be_missed(pages: Size, preloaded: Size, seed: Int) {
+  workload = Workload { ..busy(seed), pages, preloaded }
   with Guest = workload.machine() {
     sent = always(
       () => stale_pages_are_remaining() and clean_pages_are_protected(),
       () => simulate(() => run(workload, default_steps, four_rounds)),
     )
 
-    expect sent.rounds[0] == workload.pages
-    for page in 0..workload.pages { expect is_up_to_date(page) }
+    // Round 1 may also send a preloaded page, if it's written before its bit is read.
+    expect pages - preloaded <= sent.rounds[0] <= pages
+    for page in 0..pages { expect is_up_to_date(page) }
     expect Guest.audit().is_clean()
   }
 }
 
-test "nor does a write to a preloaded page get missed, in any order of turns" (seed: Int) {
-  (pages, preloaded) = each((5, 3), (66, 65), (66, 66))
-  workload = Workload { ..busy(seed), pages, preloaded }
-  with Guest = workload.machine() {
-    _ = always(
-      () => stale_pages_are_remaining() and clean_pages_are_protected(),
-      () => simulate(() => run(workload, default_steps, four_rounds)),
-    )
+// These stay two tests, since each test gets its own share of simulated runs.
+test "in any order of turns, no write is missed and the destination ends up equal" (seed: Int) {
+  expect_no_write_to_be_missed(pages: each(5, 66), preloaded: 0, seed)
+}
 
-    for page in 0..pages { expect is_up_to_date(page) }
-    expect Guest.audit().is_clean()
-  }
+test "nor is a write to a preloaded page missed, in any order of turns" (seed: Int) {
+  (pages, preloaded) = each((5, 3), (66, 65), (66, 66))
+  expect_no_write_to_be_missed(pages, preloaded, seed)
 }
 
 test "with no writers, a run sends the pages that the destination lacks, and no others" {

@@ -5,6 +5,7 @@ import ./layout { Address }
 import ./machine { Audit, Cause, Escape, Write }
 import ./migration { Guest, Limits, Sent, Workload }
 import ./plan { Action, Step }
+import ./sample_plans { generated_plan }
 import ./tables { Route }
 
 type Page {
@@ -202,8 +203,7 @@ test "a run of any plan agrees with the plain version" (
   }
 
   limits = Limits { pause_at, max_rounds: 1 + more_rounds }
-  first: Step = :each_word([if begins_with_read { :read } else { :harvest }])
-  steps = [first] + before_copy + [Step.copy_pages] + after_copy
+  steps = generated_plan(begins_with_read, before_copy, after_copy)
 
   expect real_run(workload, steps, limits) == plain_run(workload, steps, limits)
 }

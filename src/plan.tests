@@ -16,17 +16,8 @@ test "a plan that makes no sense is refused" {
   expect parse("harvest+protect1+protect2") fails Problem.does_not_copy
 }
 
-fn written(steps: [Step]) -> Text {
-  steps
-    .map(step => match step {
-      :each_word(actions) => actions.map(action => action.name).join("+")
-      :copy_pages => "copy"
-    })
-    .join(",")
-}
-
 test "a plan is read as it's written, or refused for the rule that it breaks" (steps: List<Step>) {
-  text = written(steps)
+  text = steps.map(step => step.written()).join(",")
   if steps.is_empty() or steps.has(:each_word([])) {
     expect parse(text) fails Problem.unknown_action
   } else if not (text.starts_with("harvest") or text.starts_with("read")) {

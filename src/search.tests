@@ -1,4 +1,5 @@
 import ./plain_search
+import ./sample_plans { generated_plan }
 
 // Replays every order of up to `longest` turns, shortest first and then alphabetically.
 fn first_by_brute_force(steps: [Step], longest: Int) -> List<Turn>? {
@@ -30,8 +31,7 @@ test "every plan that takes each action once gets its shortest escape, if it has
 type Steps = List<Step> where it.size <= 2
 
 test "so does a generated plan" (begins_with_read: Bool, before_copy: Steps, after_copy: Steps) {
-  first: Step = :each_word([if begins_with_read { :read } else { :harvest }])
-  expect_the_right_answer([first] + before_copy + [Step.copy_pages] + after_copy)
+  expect_the_right_answer(generated_plan(begins_with_read, before_copy, after_copy))
 }
 
 // Generated plans nearly always lose a write at once.
