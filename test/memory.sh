@@ -1,8 +1,22 @@
 #!/bin/sh
-# Grows a run by each option that takes memory, from far below a limit to far above it. At every
-# size, it has to give the report that it gives with no limit, or exit with 102 and give none.
+# Tests what the built program, $PROGRAM, does when a run doesn't fit in memory.
 set -eu
 
+expect_not_to_fit() {
+  code=0
+  "$@" > out 2> err || code=$?
+  [ "$code" = 102 ] || { echo "$*: expected exit code 102, but got $code: $(cat err)"; exit 1; }
+}
+
+# No machine has room for this many writers.
+expect_not_to_fit "$PROGRAM" --writers 72057594037927936
+
+# A guest of 8 GiB takes about 300 MB to simulate, though no one of its tables is that large.
+expect_not_to_fit env STET_MEMORY=200M "$PROGRAM" --pages 2097152
+
+# Grows a run by an option that takes memory, from far below a limit to far above it. At every size,
+# it has to give the report that it gives with no limit, or exit with 102 and give none.
+#
 # Takes the largest size, and then the options, of which the last one gets the size.
 expect_limit_to_hold() {
   largest=$1

@@ -62,12 +62,6 @@ expect_exit 0 "$PROGRAM" --pages 1048576 --preloaded 1000001 --writers 64 --work
   --pause-at 16384
 expect_text out 'preloaded: 1,000,001 pages (4,000,004 KiB)'
 
-# No machine has room for this many writers.
-expect_exit 102 "$PROGRAM" --writers 72057594037927936
-
-# A guest of 8 GiB takes about 300 MB to simulate, though no one of its tables is that large.
-expect_exit 102 env STET_MEMORY=200M "$PROGRAM" --pages 2097152
-
 # A report that can't be written mustn't look like either verdict.
 if [ -e /dev/full ]; then
   for options in '' '--turns sw' --search '--plan harvest,copy --search'; do
