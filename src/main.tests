@@ -16,13 +16,18 @@ pub const other_options: List<Text> = [
 
 const readme: [u8] = embed "../README.md"
 
-// The options of each command that README.md shows, and the output that it shows below it.
-fn readme_examples() -> List<(Text, Text)> {
-  var examples = List<(Text, Text)>()
+// What README.md shows below each of its commands, by the command's options. A report that says
+// FAILED goes with exit code 1, and any other with 0.
+pub fn readme_examples() -> Map<Text, CommandResult> {
+  var examples = Map<Text, CommandResult>()
   for paragraph in readme.utf8_lossy().split_text("\n\n") {
     example = paragraph.strip_prefix("    $ tmp/harvester") else continue
     (options, output) = example.replace("\n    ", "\n").cut('\n')
-    examples.push((options.trim(), "{output else ""}\n"))
+    stdout = "{output else ""}\n"
+    examples[options.trim()] = CommandResult {
+      exit_code: if stdout.contains("\nFAILED: ") { 1 } else { 0 },
+      stdout,
+    }
   }
 
   examples
@@ -31,11 +36,8 @@ fn readme_examples() -> List<(Text, Text)> {
 expect readme_examples().size == 6
 
 test "the README's examples print just what it shows" with scenarios {
-  (index, exit_code) = each((0, 0), (1, 0), (2, 1), (3, 0), (4, 1), (5, 0))
-  (options, stdout) = readme_examples()[index]
-  with_tool(() => {
-    expect run_command(options) == CommandResult { exit_code, stdout }
-  })
+  options = each(readme_examples().keys())
+  with_tool(() => { expect run_command(options) == readme_examples()[options] })
 }
 
 test "a run or a replay is warned of just if it passes and its plan is flawed" with scenarios {

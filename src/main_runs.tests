@@ -1,6 +1,6 @@
 // What the command prints for a run.
 import server/scenarios { CommandResult, run_command }
-import ./main { with_tool }
+import ./main { readme_examples, with_tool }
 import ./plain_search
 import ./plan
 
@@ -76,19 +76,7 @@ test "a run that fails also begins with the preloaded pages" with scenarios {
 }
 
 test "preloading no pages changes nothing" with scenarios {
-  with_tool(() => {
-    expect run_command("--preloaded 0") == CommandResult {
-      stdout: """
-        round 1: 1,024 pages
-        round 2: 192 pages
-        round 3: 61 pages
-        round 4: 30 pages
-        final pause: 16 pages (64 KiB)
-        ok: 567 writes, none escaped, and the destination equals the guest
-
-        """,
-    }
-  })
+  with_tool(() => { expect run_command("--preloaded 0") == readme_examples()[""] })
 }
 
 test "a guest that never settles is paused at the limit on rounds" with scenarios {

@@ -1,6 +1,6 @@
 // What the command prints for --search.
 import server/scenarios { CommandResult, run_command }
-import ./main { other_options, with_tool }
+import ./main { other_options, readme_examples, with_tool }
 import ./plain_search
 import ./plan
 
@@ -13,24 +13,10 @@ test "a search calls the default plan safe, whatever the other options" with sce
 }
 
 test "a search shows how stage 1 is refilled between the two protections" with scenarios {
+  example = "--plan harvest,protect1,protect2,copy --search"
   options = each(other_options)
   with_tool(() => {
-    expect run_command("--plan harvest,protect1,protect2,copy --search {options}")
-      == CommandResult {
-        exit_code: 1,
-        stdout: """
-          turn 1 (round 1): harvest -> waiting, writable in both stages
-          turn 2 (round 1): protect1 -> waiting, writable in stage 2
-          turn 3 (round 1): write -> waiting, writable in both stages
-          turn 4 (round 1): protect2 -> waiting, writable in stage 1
-          turn 5 (round 1): copy -> clean, writable in stage 1
-          turn 6 (round 1): write -> clean, writable in stage 1
-          first escape: the write in turn 6
-            it didn't trap, since the clean page was writable in stage 1
-          FAILED: --turns sswssw lets a write escape
-
-          """,
-      }
+    expect run_command("{example} {options}") == readme_examples()[example]
   })
 }
 
