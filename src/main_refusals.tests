@@ -38,9 +38,14 @@ test "a run needs a page, an address and a round" with scenarios {
 }
 
 test "a plan that makes no sense is refused" with scenarios {
+  (steps, problem) = each(
+    ("harvest", "must have a copy"),
+    ("protect1,harvest,copy", "must begin with harvest or read"),
+  )
+
   with_tool(() => {
-    expect run_command("--plan harvest")
-      == CommandResult { exit_code: 2, stderr: "harvester: --plan must have a copy (see --help)\n" }
+    expect run_command("--plan {steps}")
+      == CommandResult { exit_code: 2, stderr: "harvester: --plan {problem} (see --help)\n" }
   })
 }
 

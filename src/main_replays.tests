@@ -59,3 +59,19 @@ test "the other options don't affect a replay, whose copy is a turn even with no
     }
   })
 }
+
+test "a replay begins with a dirty page, even if every page is preloaded" with scenarios {
+  options = "--plan read,clear+protect1+protect2,copy --preloaded 1024 --turns sws"
+  with_tool(() => {
+    expect run_command(options) == CommandResult {
+      stdout: """
+        turn 1 (round 1): read -> dirty and waiting, writable in both stages
+        turn 2 (round 1): write -> dirty and waiting, writable in both stages
+        turn 3 (round 1): clear+protect1+protect2 -> waiting, protected
+        ok: 1 write, none escaped
+        warning: this plan can lose a write, as --search shows
+
+        """,
+    }
+  })
+}

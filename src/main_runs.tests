@@ -37,6 +37,38 @@ test "round 1 leaves out the preloaded pages, even if that's all of them" with s
   })
 }
 
+test "a plan that never clears a bit sends the missing pages in every round" with scenarios {
+  options = "--plan read,copy --writers 0 --preloaded 1000 --max-rounds 3"
+  with_tool(() => {
+    expect run_command(options) == CommandResult {
+      stdout: """
+        preloaded: 1,000 pages (4,000 KiB)
+        round 1: 24 pages
+        round 2: 24 pages
+        round 3: 24 pages
+        final pause: 24 pages (96 KiB), forced by the limit on rounds
+        ok: 0 writes, none escaped, and the destination equals the guest
+
+        """,
+    }
+  })
+}
+
+test "a plan that copies before it clears sends the missing pages twice" with scenarios {
+  options = "--plan read,copy,harvest+protect1+protect2,copy --writers 0 --preloaded 1000"
+  with_tool(() => {
+    expect run_command(options) == CommandResult {
+      stdout: """
+        preloaded: 1,000 pages (4,000 KiB)
+        round 1: 48 pages
+        final pause: 0 pages (0 KiB)
+        ok: 0 writes, none escaped, and the destination equals the guest
+
+        """,
+    }
+  })
+}
+
 const partly_preloaded = "--pages 300 --preloaded 70 --writers 2 --working-set 4 --pause-at 1"
 
 test "a guest that's partly preloaded loses none of its writes" with scenarios {
@@ -75,6 +107,25 @@ test "a run that fails also begins with the preloaded pages" with scenarios {
   })
 }
 
+test "a flawed plan can lose a write to a preloaded page in round 1" with scenarios {
+  options = "--plan read,clear+protect1+protect2,copy --preloaded 1024"
+  with_tool(() => {
+    expect run_command(options) == CommandResult {
+      exit_code: 1,
+      stdout: """
+        preloaded: 1,024 pages (4,096 KiB)
+        round 1: 8 pages
+        final pause: 4 pages (16 KiB)
+        first escape: write 12 to page 143 (writer 1, virtual page 61, round 1)
+          its dirty bit was cleared while the page wasn't waiting to be copied
+        lost for good: write 8 to page 517 (writer 0, virtual page 46, round 1)
+        FAILED: the destination differs from the guest in 7 pages
+
+        """,
+    }
+  })
+}
+
 test "preloading no pages changes nothing" with scenarios {
   with_tool(() => { expect run_command("--preloaded 0") == readme_examples()[""] })
 }
@@ -98,6 +149,19 @@ test "by default, a guest that never settles gets 30 rounds" with scenarios {
   with_tool(() => {
     result = run_command("--pages 1 --write-rate 2000 --pause-at 0")
     expect result.exit_code == 0 and result.stdout.contains("round 30: 1 page\nfinal pause: ")
+  })
+}
+
+test "a large guest settles if it may pause with more pages left" with scenarios {
+  with_tool(() => {
+    expect run_command("--pages 8192 --pause-at 256 --seed -3") == CommandResult {
+      stdout: """
+        round 1: 8,192 pages
+        final pause: 249 pages (996 KiB)
+        ok: 3,302 writes, none escaped, and the destination equals the guest
+
+        """,
+    }
   })
 }
 
@@ -160,9 +224,19 @@ test "with every page preloaded, a run still passes under each plan that's safe"
 test "an escape fails the run even if the destination is right by luck" with scenarios {
   workload = "--pages 2 --writers 1 --write-rate 100 --pause-at 0 --max-rounds 3 --seed 6"
   with_tool(() => {
-    result = run_command("--plan harvest,copy,protect1+protect2 {workload}")
-    expect result.exit_code == 1 and result.stdout.contains("first escape: write 5 to page 0 ")
-    expect result.stdout.ends_with("equals the guest only because later writes trapped\n")
+    expect run_command("--plan harvest,copy,protect1+protect2 {workload}") == CommandResult {
+      exit_code: 1,
+      stdout: """
+        round 1: 2 pages
+        round 2: 1 page
+        round 3: 1 page
+        final pause: 2 pages (8 KiB), forced by the limit on rounds
+        first escape: write 5 to page 0 (writer 0, virtual page 43, round 1)
+          it didn't trap, since the clean page was writable in stage 1
+        FAILED: the destination equals the guest only because later writes trapped
+
+        """,
+    }
   })
 }
 

@@ -42,6 +42,26 @@ test "a search goes into round 2 though the options forbid it, and shows steps w
   })
 }
 
+test "of two shortest orders, a search shows the first alphabetically" with scenarios {
+  options = "--plan harvest+protect1+protect2,copy,protect1,clear --search"
+  with_tool(() => {
+    expect run_command(options) == CommandResult {
+      exit_code: 1,
+      stdout: """
+        turn 1 (round 1): harvest+protect1+protect2 -> waiting, protected
+        turn 2 (round 1): copy -> clean, protected
+        turn 3 (round 1): protect1 -> clean, protected
+        turn 4 (round 1): write -> dirty, writable in both stages
+        turn 5 (round 1): clear -> clean, writable in both stages
+        first escape: the write in turn 4
+          its dirty bit was cleared while the page wasn't waiting to be copied
+        FAILED: --turns sssws lets a write escape
+
+        """,
+    }
+  })
+}
+
 test "a search that fails prints just what a replay of its order does" with scenarios {
   steps = each(plain_search.usual_plans)
   with_tool(() => {
