@@ -22,11 +22,28 @@ pub type Tables {
 // The first `protected_count` pages start out protected in both stages. The rest are writable in
 // both, since the guest was running before the migration began.
 pub fn Tables.new(take layout: Layout, protected_count: Size) -> Tables {
+  require protected_count <= layout.page_count()
   claim result.layout == old layout
+  claim every page in 0..protected_count { not result.is_writable(page) }
 
-  writable_addresses = layout.stage_1.map(row => row.map(page => page >= protected_count))
-  writable_pages = List.filled_by(layout.page_count(), page => page >= protected_count)
-  Tables { layout, writable_addresses, writable_pages }
+  var tables = Tables {
+    writable_addresses: layout.stage_1.map(row => List.filled(row.size, true)),
+    writable_pages: List.filled_by(layout.page_count(), page => page >= protected_count),
+    layout,
+  }
+
+  // This goes by the reverse map, which is quicker than looking up the page of every address.
+  spec before = tables
+  for page in 0..protected_count {
+    invariant every other: Size {
+      tables.is_writable_in_stage_1(other)
+        == (other >= page and before.is_writable_in_stage_1(other))
+    }
+
+    tables.protect_stage_1(page)
+  }
+
+  tables
 }
 
 // Whether stage 1 allows a write to the page through any address at all.
