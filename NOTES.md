@@ -47,7 +47,6 @@
 - The last line of a replay that fails gives only the turns that were taken.
 
 ### Wrong options
-- A plan must begin with `harvest` or `read`, and have a `copy`. It may repeat an action.
 - An empty ORDER, one with any character but `s` and `w`, or `--turns` along with `--search` is a
   wrong option, and the message names `--turns`.
 - A search or a replay refuses a wrong option even if that option wouldn't affect it.

@@ -1,13 +1,20 @@
 # Dirty Log Harvester
 
-A command that simulates pre-copy live migration, to show whether a way of tracking dirty pages can
-lose a write. Writer tasks change a guest's memory through two stages of page tables, while a
-migration task harvests the dirty bitmap, re-protects the pages and copies them, in rounds. When few
-remain, it pauses the guest for a last copy. It can also search every order of turns, to say whether
-a design is safe and show the race if it isn't.
+This command is for engineers who design live migration for a hypervisor, and want to know whether
+their way of tracking dirty pages can lose a write. You describe your design as a *plan*. The
+command simulates a migration that follows it, and names any write that gets lost. It can also
+search for the shortest race that breaks the plan, or tell you that there is none.
 
-## Running it
-Build it with `stet build -o tmp/harvester`.
+In the simulation, writer tasks change a guest's memory through two stages of page tables. A write
+to a protected page traps, and marks that page *dirty* in a bitmap. Meanwhile a migration task works
+in rounds. It reads and clears the dirty bits, which leaves those pages *waiting*, and then it
+protects them again and copies them to the destination. When few pages remain, it pauses the guest
+for a last copy. A write *escapes* if the destination lacks it and its page is neither dirty nor
+waiting, since nothing is then going to copy it.
+
+## Running a migration
+Build the command with `stet build -o tmp/harvester`. With no options, it migrates a guest of 1,024
+pages under the default plan, and reports how many pages each round and the final pause sent.
 
     $ tmp/harvester
     round 1: 1,024 pages
@@ -18,15 +25,11 @@ Build it with `stet build -o tmp/harvester`.
     ok: 567 writes, none escaped, and the destination equals the guest
 
 `--help` lists the options for the guest's size, its writers and when to pause. The same options and
-`--seed` always give the same run. A guest of 4 GiB (`--pages 1048576`) takes about a second.
+`--seed` always give the same run.
 
 A large guest needs a higher `--pause-at` to settle, since scanning a word of the bitmap takes as
 long as copying a page, and the writers run meanwhile. With the other options left alone, one of 32
 MiB (`--pages 8192`) or more is paused by the limit on rounds, but settles with `--pause-at 256`.
-
-It exits with 0 if no write escaped, 1 if one did, 2 for a wrong option, 3 if the report couldn't
-be written, and 102 if the run doesn't fit in memory. It takes about 150 bytes for each page. The
-limit is the container's or the whole machine's, unless you set one, as in `STET_MEMORY=2G`.
 
 ### Pages that the destination already has
 If both hosts hold the guest's image, `--preloaded N` says that the destination begins with pages 0
@@ -44,17 +47,39 @@ Those pages start out clean and protected in both stages, whatever the plan, so 
 the guest writes it. Here round 1 sends the other 256, and 5 that were written before it read their
 bits.
 
+### Exit codes
+| Code | What it means |
+|-|-|
+| 0 | No write escaped, a search found the plan safe, or you asked for `--help`. |
+| 1 | A write escaped, or a search found an order that lets one. |
+| 2 | An option was wrong, or `STET_MEMORY` was. |
+| 3 | The report couldn't be written, or the run was interrupted before it had one. |
+| 101 | The command panicked, which is a bug in it, or it couldn't write its `--help`. |
+| 102 | The run didn't fit in memory. |
+
+A signal such as Ctrl-C ends the command as it does any other, and gives none of these codes.
+
+### Time and memory
+With the default writers, a guest of 4 GiB (`--pages 1048576`) takes about a second, and about 150
+bytes for each page. Time grows with the number of writes, so a busy guest can take minutes, and it
+prints nothing until the end.
+
+The limit on memory is the container's or the whole machine's, unless you set one, as in
+`STET_MEMORY=2G`. Addresses and writers count against it too. Each of a writer's virtual pages
+counts for about 45 bytes, and each writer for about 5 KB.
+
 ## Trying your own design
 `--plan` gives the steps of a round. Commas separate steps, and actions joined by `+` happen as one.
-A step goes through the bitmap a word at a time, and writers may run after each word.
+A step goes through the bitmap a word at a time, and writers may run after each word. A plan must
+begin with `harvest` or `read`, and have a `copy`. It may repeat an action.
 
 | Action | What it does |
 |-|-|
-| `harvest` | Reads a word and zeroes it. Its pages now wait to be copied. |
-| `read`, `clear` | The two halves of `harvest`. `clear` zeroes the whole word. |
-| `protect1` | Write-protects the pages that this round has read, in every writer's stage 1. |
-| `protect2` | The same, in stage 2. |
-| `copy` | Sends the waiting pages. Writers may run after each. It's always a step of its own. |
+| `harvest` | It reads a word and zeroes it. The word's dirty pages now wait to be copied. |
+| `read`, `clear` | These are the two halves of `harvest`. `clear` zeroes the whole word. |
+| `protect1` | It write-protects the pages that this round has read, in every writer's stage 1. |
+| `protect2` | It does the same in stage 2. |
+| `copy` | It sends the waiting pages. Writers may run after each. It's always a step of its own. |
 
 Stage 1 caches the permission that stage 2 gave it, as a shadow table or a TLB does. So a write only
 traps, and marks its page, if both stages refuse it.
@@ -74,12 +99,12 @@ refilled from stage 2:
     lost for good: write 339 to page 289 (writer 3, virtual page 0, round 1)
     FAILED: the destination differs from the guest in 5 pages
 
-A write *escapes* when the destination lacks it and its page is neither dirty nor waiting. That
-fails the run, even if a later write happens to get the page copied.
+An escape fails the run, even if a later write happens to get the page copied.
 
 ## Deciding whether a plan is safe
-A run tries one order of turns, and some options hide a flaw from every seed. So use `--search` in
-place of trying seeds. It follows one page through every order of turns, of any length.
+The writers and the migration take turns. A run tries one order of those turns, and some options
+hide a flaw from every seed. So use `--search` in place of trying seeds. It follows one page through
+every order of turns, of any length.
 
     $ tmp/harvester --search
     safe: no order of turns lets a write escape
@@ -127,72 +152,63 @@ page stays dirty from its first write. A test checks both for every plan (src/pr
 under a flawed plan, a preloaded page may lose a write in fewer turns than the search shows.
 
 ## What's proved, and what's tested
-The proofs cover each step of a run, and the search of one page. That a whole run loses no write is
-only tested.
+You can rely on these things, which are proved for every input:
+- **No step of the default plan loses a write,** in a guest of any size.
+- **A run never says `ok` if a write escaped** or the destination differs from the guest, whatever
+  its plan. A write that's recorded as an escape really did escape.
+- **A search is right about its page,** which has one address and starts out dirty. It says `safe`
+  just if no order of turns lets a write escape from that page. Otherwise it finds an order that
+  does, and no shorter one does.
+- **You're warned of a lucky pass.** A run or a replay gets the warning just if it passed and a
+  search would fail its plan.
 
-### Proved, for a guest of any size
-Under the default plan, these three rules hold at the start, however many pages are preloaded:
-- No write has escaped.
-- Every page that the destination lacks is dirty or waiting.
-- Every page that isn't dirty is protected in both stages.
+Two larger things are only tested. One is that a whole run of the default plan loses no write,
+because the proofs take one step at a time. The other is that a search's `safe` holds for a whole
+guest, and not just for one page. No proof rules out a panic, a hang or running out of memory.
 
-Each step that a writer or the migration can take keeps them true, and if they hold at the pause,
-the final copy leaves the destination equal to the guest. The step that harvests a word leaves each
-of its dirty pages waiting, no longer dirty, and protected in both stages.
+### What the proofs say
+Under the default plan, no write has escaped, every page that the destination lacks is dirty or
+waiting, and every page that isn't dirty is protected in both stages. That's true at the start,
+however many pages are preloaded, and each step of a writer or of the migration keeps it true. If
+it's true at the pause, the final copy leaves the destination equal to the guest. The step that
+harvests a word leaves each of its dirty pages waiting, no longer dirty, and protected in both
+stages.
 
-Under any plan:
-- Preloaded pages start out at the destination, and are neither dirty nor waiting. Only a write can
-  make such a page dirty or waiting. Every other page starts out missing, and due to be sent.
+These hold under any plan:
+- A preloaded page starts out at the destination, and only a write can make it dirty or waiting.
+  Every other page starts out missing, and remains to be sent.
 - Harvesting a word returns exactly the bits that were set, and leaves the word zero.
-- A write changes its own page and no other, and sets its dirty bit just if both stages refuse it.
-  Nothing else changes the guest's memory, and only a copy changes the destination.
-- No escape goes unnoticed, and the first one that's recorded had really escaped.
-- The final copy sends just the pages that are dirty or waiting. A last check counts the pages
-  that still differ, and finds the earliest write that they hold.
-- The verdict is `ok` just if nothing escaped and no page differs. Unless it panics or runs out of
-  memory, a run exits with 0 just if that's so and its report was written.
+- A write changes only its own page, and marks it just if both stages refuse the write. Nothing else
+  changes the guest's memory, and only a copy changes the destination.
 - A round's count is the number of copies that it made. Rounds go on while the count of remaining
   pages is above `--pause-at`, up to `--max-rounds`.
-
-### Proved of searches and replays, for any plan
-Both follow one page, which has one address and isn't preloaded.
-- `--search` says `safe` just if no order of turns lets a write escape from that page. Otherwise the
-  order that it replays ends in an escape, and no shorter order does.
-- A replay takes the turns that it's given, and stops at the first escape and nowhere else. It picks
-  the latest write as the one that escaped, and its verdict is `ok` just if there was none.
+- The final copy sends just the pages that are dirty or waiting. A last check counts the pages that
+  still differ, and finds the earliest write that they hold.
+- Unless it panics or runs out of memory, a run exits with 0 just if nothing escaped, no page
+  differs and its report was written.
+- A replay takes the turns that it's given, and stops at the first escape and nowhere else. It
+  blames the latest write, and says `ok` just if nothing escaped.
 - An action, a write or the copy of a waiting page does the same to a page in a guest of any size as
   in a replay, and nothing to pages that it isn't aimed at. A write goes by the stage 1 entry of its
   own address (src/same_rules.stet).
-- A run or a replay gets the warning just if it passed and `--search` would fail its plan.
 
-### Where the proofs stop
-- The prover can't follow what tasks share, so it proves one step at a time, with no other task
-  running (src/one_step.stet). That a step is never interrupted rests on Stet, and on the `atomic`
-  block around joined actions.
-- It isn't proved that `safe` from `--search` holds for a whole run. Three links are only tested:
-  that a replay goes through a plan's steps and rounds as a run does, that one address stands for
-  many, and that a dirty page stands for a preloaded one.
-- No proof rules out a panic, a hang or running out of memory.
-- The claims take "dirty" and "waiting" from the same functions that the code uses to read a bitmap.
+That a step is never interrupted rests on Stet, and on the `atomic` block around joined actions
+(src/one_step.stet). That nothing is written once the guest is paused is checked on every write.
+
+### What's only tested
+- Whole runs are tested in two ways. Simulated runs of the default plan check the bitmap and both
+  stages at every step, and runs of generated plans are compared with a plain version. That covers
+  building the guest that the options ask for, taking each step on every word, choosing the pages to
+  protect and copy, counting those that remain, and letting the writers run in between.
+- Three links between a search and a whole run are tested: that a replay goes through a plan's steps
+  and rounds as a run does, that one address stands for many, and that a dirty page stands for a
+  preloaded one.
+- Tests check that each action does what the table above says, and that runs fail under just the
+  plans that a search does. They try every plan that takes each action once.
+- Tests check what a run with no writers sends, that a seed repeats its run, and which of the
+  shortest orders a search picks and how long it takes.
+- The proofs take "dirty" and "waiting" from the same functions that the code uses to read a bitmap.
   Those are tested against a plain set.
-
-### Checked at run time
-That nothing is written once the guest is paused is checked on every write. It's proved that a
-writer first sees the guest running, in the same turn.
-
-### Only tested
-- Whole runs. Simulated runs of the default plan check the bitmap and both stages at every step, and
-  runs of generated plans are compared with a plain version that has no tasks or bitmaps.
-- That a run's guest has the pages, preloaded pages and writers that the options ask for.
-- That with no writers, a run sends the pages that weren't preloaded, and no others. A plan that
-  copies a page before it clears its bit may send it more than once.
-- That a round takes each of its steps on every word, protects all that it has read, copies every
-  waiting page and no other, and lets the writers run in between.
-- That each action in a plan of your own does just what the table above says, and that runs fail
-  under just the plans that a search does. That's tried on every plan that takes each action once.
-- That a search takes the first of the shortest orders alphabetically, and how long it takes.
-- What a replay or a search prints: its rounds, steps, page states, reason and `--turns` order.
-- Counting the pages that remain, why a write escaped, and that a seed repeats its run.
-- Reading the options, a plan of your own and an order, the report's numbers and other words, the
-  other exit codes, and the limit on memory.
-- The examples above, which a test reads from this file.
+- Reading the options, a plan and an order is only tested. So are a report's words and numbers apart
+  from `ok`, the reason that it gives for an escape, the other exit codes and the limit on memory.
+- A test runs each of the examples in this file.
